@@ -1,0 +1,119 @@
+// One question: its deductions, the class's answers to it, and how those are scored. It holds no
+// names. A paper is known by its row in the class list, and a deduction by its place in the rubric.
+
+pub type Points = Size
+
+// `fault` is the short name that the teacher picks it by, and `comment` is for the student.
+pub data Deduction { fault: Text, cost: Points, comment: Text = "" }
+
+pub type Status = unseen | marked
+
+// An answer stores its deductions and never its score, so a score can't be out of date.
+pub data Answer { text: Text, carried: Set<Size> = Set(), status: Status = :unseen }
+
+pub fn Answer.is_marked(self) -> Bool { @status is :marked }
+
+pub type Question {
+  pub readonly name: Text,
+  pub readonly prompt: Text,
+  pub readonly maximum: Points,
+  pub readonly deductions: List<Deduction>,
+  pub readonly answers: List<Answer>,
+}
+  // Every deduction that an answer carries is in the rubric.
+  claim every answer in @answers {
+    every id in answer.carried { id < @deductions.size }
+  }
+
+pub fn Question.new(
+  name: Str,
+  prompt: Str,
+  maximum: Points,
+  deductions: [Deduction],
+  texts: [Text],
+) -> Question {
+  claim result.answers.size == texts.size
+  claim every answer in result.answers { not answer.is_marked() }
+
+  Question { name, prompt, maximum, deductions, answers: texts.map(text => Answer { text }) }
+}
+
+// The cost of those of the first `count` deductions that are carried.
+pub spec fn cost_of(deductions: [Deduction], carried: Set<Size>, count: Int) -> Int {
+  claim result >= 0
+
+  if not 0 < count <= deductions.size { return 0 }
+  last = if carried.has(count - 1) { deductions[count - 1].cost } else { 0 }
+  cost_of(deductions, carried, count - 1) + last
+}
+
+pub spec fn Question.deserved(self, carried: Set<Size>) -> Int {
+  max(@maximum - cost_of(@deductions, carried, @deductions.size), 0)
+}
+
+// The score of any answer that carries these deductions, at today's prices.
+pub fn Question.score_with(self, carried: Set<Size>) -> Points {
+  claim result == @deserved(carried)
+  claim 0 <= result <= @maximum
+
+  var left = @maximum
+  for id, deduction in @deductions {
+    invariant left == max(@maximum - cost_of(@deductions, carried, id), 0)
+
+    if carried.has(id) { left = max(left - deduction.cost, 0) }
+  }
+
+  left
+}
+
+// Returns none while the answer is waiting to be marked.
+pub fn Question.score(self, paper: Size) -> Points? {
+  require paper < @answers.size
+  claim (result is not none) == @answers[paper].is_marked()
+  claim if result is some(score) { score == @deserved(@answers[paper].carried) }
+
+  answer = @answers[paper]
+  if answer.is_marked() { @score_with(answer.carried) } else { none }
+}
+
+// It makes no difference who wrote an answer, or in which order its deductions were attached.
+pub proof fn same_deductions_same_score(question: Question, one: Size, other: Size) {
+  require one < question.answers.size, other < question.answers.size
+  require question.answers[one].is_marked(), question.answers[other].is_marked()
+  require question.answers[one].carried == question.answers[other].carried
+  claim question.score(one) == question.score(other)
+
+  spec a = question.answers[one].carried
+  spec b = question.answers[other].carried
+  cost_grows(question.deductions, a, b, question.deductions.size)
+  cost_grows(question.deductions, b, a, question.deductions.size)
+}
+
+// Nobody loses to a classmate who made all of the same mistakes and more.
+pub proof fn more_faults_never_score_higher(question: Question, fewer: Set<Size>, more: Set<Size>) {
+  require every id in fewer { more.has(id) }
+  claim question.score_with(more) <= question.score_with(fewer)
+
+  cost_grows(question.deductions, fewer, more, question.deductions.size)
+}
+
+proof fn cost_grows(deductions: [Deduction], fewer: Set<Size>, more: Set<Size>, count: Int) {
+  require every id in fewer { more.has(id) }
+  claim cost_of(deductions, fewer, count) <= cost_of(deductions, more, count)
+
+  if count > 0 { cost_grows(deductions, fewer, more, count - 1) }
+}
+
+pub fn Question.mark(edit self, paper: Size, carried: Set<Size>) {
+  require paper < @answers.size
+  require every id in carried { id < @deductions.size }
+  claim identical(self, Question { ..old self, answers: @answers })
+  claim @answers.size == (old @answers).size
+  claim @answers[paper].is_marked() and @answers[paper].carried == carried
+  claim every other in 0..@answers.size {
+    if other != paper { identical(@answers[other], (old @answers)[other]) }
+  }
+
+  @answers[paper].carried = carried
+  @answers[paper].status = :marked
+}
