@@ -6,7 +6,8 @@ pub type Points = Size
 // `fault` is the short name that the teacher picks it by, and `comment` is for the student.
 pub data Deduction { fault: Text, cost: Points, comment: Text = "" }
 
-pub type Status = unseen | marked
+// `sent_back` holds the faults that the answer carried before they were split.
+pub type Status = unseen | sent_back(List<Text>) | marked
 
 // An answer stores its deductions and never its score, so a score can't be out of date.
 pub data Answer { text: Text, carried: Set<Size> = Set(), status: Status = :unseen }
@@ -116,4 +117,76 @@ pub fn Question.mark(edit self, paper: Size, carried: Set<Size>) {
 
   @answers[paper].carried = carried
   @answers[paper].status = :marked
+}
+
+// How many answers carry this deduction.
+pub fn Question.carriers(self, id: Size) -> Size {
+  @answers.count(answer => answer.carried.has(id))
+}
+
+// Every answer that carries the deduction is regraded by this, and stays marked.
+pub fn Question.reprice(edit self, id: Size, cost: Points) {
+  require id < @deductions.size
+  claim identical(self, Question { ..old self, deductions: @deductions })
+  claim @deductions.size == (old @deductions).size
+  claim @deductions[id] == Deduction { ..(old @deductions)[id], cost }
+  claim every other in 0..@deductions.size {
+    if other != id { @deductions[other] == (old @deductions)[other] }
+  }
+
+  @deductions[id].cost = cost
+}
+
+pub fn Question.add_deduction(edit self, deduction: Deduction) {
+  claim identical(self, Question { ..old self, deductions: @deductions })
+  claim @deductions == old @deductions + [deduction]
+
+  @deductions.push(deduction)
+}
+
+// The first half takes the old deduction's place and the second goes last, so that no other
+// deduction changes its key.
+pub fn Question.split(edit self, id: Size, first: Deduction, second: Deduction) {
+  require id < @deductions.size
+  claim identical(self, Question { ..old self, deductions: @deductions, answers: @answers })
+  claim @deductions.size == (old @deductions).size + 1 and @answers.size == (old @answers).size
+  claim @deductions[id] == first and @deductions.last() == second
+  claim every other in 0..(old @deductions).size {
+    if other != id { @deductions[other] == (old @deductions)[other] }
+  }
+
+  // Exactly the answers that carried it are sent back, and they keep their other deductions.
+  claim every paper, before in old @answers {
+    if before.carried.has(id) {
+      is_sent_back_without(id, before, @answers[paper])
+    } else {
+      identical(@answers[paper], before)
+    }
+  }
+
+  // Nobody is charged for either half until the teacher has chosen it for them.
+  claim every answer in @answers {
+    not answer.carried.has(id) and not answer.carried.has(@deductions.size - 1)
+  }
+
+  fault = @deductions[id].fault
+  for edit answer in @answers {
+    if answer.carried.has(id) { answer.send_back(id, fault) }
+  }
+
+  @deductions[id] = first
+  @deductions.push(second)
+}
+
+spec fn is_sent_back_without(id: Size, before: Answer, after: Answer) -> Bool {
+  after.status is :sent_back(_) and after.text == before.text and every other: Size {
+    after.carried.has(other) == (other != id and before.carried.has(other))
+  }
+}
+
+fn Answer.send_back(edit self, id: Size, fault: Str) {
+  var faults: List<Text> = if @status is :sent_back(earlier) { earlier } else { [] }
+  faults.push(fault)
+  @status = :sent_back(faults)
+  _ = @carried.swap_remove(id)
 }

@@ -32,3 +32,45 @@ test "the largest costs don't overflow" {
   question = Question.new("Q1", "", Size.largest(), List.filled(200, huge), [])
   expect question.score_with(Set.of(List.filled_by(200, id => id))) == 0
 }
+
+fn marked_sample() -> Question {
+  var question = sample()
+  question.mark(0, Set.of([0, 1]))
+  question.mark(1, Set.of([0]))
+  question.mark(2, Set.of([1]))
+  question
+}
+
+const half = Deduction { fault: "half", cost: 1 }
+
+test "repricing regrades the answers that were already marked" {
+  var question = marked_sample()
+  question.reprice(1, 3)
+  expect question.scores() == [1, 4, 2]
+  question.reprice(1, 0)
+  expect question.scores() == [4, 4, 5]
+}
+
+test "a split sends back only the answers that carried the deduction" {
+  var question = marked_sample()
+  expect question.carriers(1) == 2
+  question.split(1, half, half)
+  expect question.scores() == [none, 4, none]
+  expect question.answers[0].carried == Set.of([0])
+  expect question.answers[0].status == :sent_back(["fault 2"])
+}
+
+test "an answer that's split twice before its second look remembers both faults" {
+  var question = marked_sample()
+  question.split(1, half, half)
+  question.split(0, half, half)
+  expect question.answers.map(answer => answer.status)
+    == [:sent_back(["fault 2", "fault 1"]), :sent_back(["fault 1"]), :sent_back(["fault 2"])]
+}
+
+test "splitting a deduction that nobody carries, or adding one, changes no score" {
+  var question = marked_sample()
+  question.split(2, half, half)
+  question.add_deduction(half)
+  expect question.scores() == [2, 4, 3] and question.deductions.size == 5
+}
