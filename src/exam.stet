@@ -1,0 +1,90 @@
+// The whole exam. This is the only place that holds the students' names, and `outcome` is the only
+// way to learn a name or a total.
+import ./question { Deduction, Points, Question }
+
+pub type Exam { students: List<Text>, pub readonly questions: List<Question> }
+  // Each question has one answer for each student, in the same order.
+  claim every part in @questions { part.answers.size == @students.size }
+
+pub fn Exam.new(take students: List<Text>, take questions: List<Question>) -> Exam {
+  require every part in questions { part.answers.size == students.size }
+
+  Exam { students, questions }
+}
+
+pub fn Exam.paper_count(self) -> Size { @students.size }
+
+pub type Change =
+  | mark(paper: Size, carried: Set<Size>)
+  | reprice(id: Size, cost: Points)
+  | split(id: Size, first: Deduction, second: Deduction)
+  | add(Deduction)
+
+pub fn Exam.apply(edit self, number: Size, change: Change) {
+  require number < @questions.size
+  claim @students == old @students and @questions.size == (old @questions).size
+  claim every other in 0..@questions.size {
+    if other != number { identical(@questions[other], (old @questions)[other]) }
+  }
+
+  edit part = @questions[number]
+  match change {
+    // allow(slow-guard): an answer carries only a few deductions.
+    :mark(paper, carried) => part.mark(paper, carried)
+    :reprice(id, cost) => part.reprice(id, cost)
+    :split(id, first, second) => part.split(id, first, second)
+    :add(deduction) => part.add_deduction(deduction)
+  }
+}
+
+fn Exam.is_finished(self, paper: Size) -> Bool {
+  require paper < @students.size
+
+  @questions.all(part => part.answers[paper].is_marked())
+}
+
+pub fn Exam.finished_count(self) -> Size {
+  var count = 0
+  for paper in 0..@students.size {
+    if @is_finished(paper) { count += 1 }
+  }
+
+  count
+}
+
+// `scores` has one for each question.
+pub data Grade { scores: List<Points>, total: i128 }
+
+// `grade` is none while it's withheld.
+pub data Outcome { student: Text, grade: Grade? }
+
+pub fn Exam.outcome(self, paper: Size) -> Outcome {
+  require paper < @students.size
+  claim result.student == @students[paper]
+
+  // A grade is released when every part of the paper is marked, and never before.
+  claim (result.grade is not none)
+    == every part in @questions { part.answers[paper].status is :marked }
+  claim if result.grade is some(grade) {
+    grade.total == grade.scores.sum()
+      and grade.scores.size == @questions.size
+      and every number, part in @questions {
+        grade.scores[number] == part.deserved(part.answers[paper].carried)
+      }
+  }
+
+  Outcome { student: @students[paper], grade: @grade(paper) }
+}
+
+fn Exam.grade(self, paper: Size) -> Grade? {
+  require paper < @students.size
+
+  var grade = Grade { scores: [], total: 0 }
+  for part in @questions {
+    score = try part.score(paper)
+    grade.scores.push(score)
+    grade.total += score
+  }
+
+  grade
+}
