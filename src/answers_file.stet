@@ -1,0 +1,82 @@
+// Reads the class's answers from a spreadsheet, and puts them with the rubric to make an exam.
+import csv
+import unicode
+import ./exam { Exam }
+import ./question { Deduction, Question }
+import ./rubric_file { Problem, Section }
+
+const student_column = "student"
+
+// `unused_columns` are reported, since one may be a question that the rubric left out.
+pub data Loaded { exam: Exam, unused_columns: List<Text> }
+
+// `answers` has one for each section of the rubric.
+data Paper { student: Text, answers: List<Text> }
+
+pub fn parse(text: Str, sections: [Section]) -> Loaded {
+  read_exam(text, sections) catch csv.ParseError(e) { fail Problem { message: "{e}" } }
+}
+
+fn read_exam(text: Str, sections: [Section]) -> Loaded {
+  var reader = csv.named_reader(text, csv.guess_separator(text))
+  headings = copy reader.names
+  student_at = find_column(headings, student_column)
+  answers_at = sections.map(section => find_column(headings, section.name))
+  if answers_at.has(student_at) {
+    fail Problem { message: "a question can't be called {student_column}" }
+  }
+
+  var papers = List<Paper>(), seen = Set<Text>()
+  while reader.next() {
+    if reader.row.all(cell => cell.is_blank()) { continue }
+    student = unicode.trim(reader.row[student_at])
+    if student.is_empty() {
+      fail Problem { message: "line {reader.line}: the student has no name" }
+    }
+
+    if not seen.add(unicode.name_key(student)) {
+      fail Problem { message: "line {reader.line}: there's already a student called {student}" }
+    }
+
+    papers.push(Paper { student, answers: answers_at.map(at => tidy(reader.row[at])) })
+  }
+
+  if papers.is_empty() { fail Problem { message: "it has no students" } }
+
+  var unused_columns = List<Text>()
+  for at, heading in headings {
+    if at != student_at and not answers_at.has(at) and not heading.is_blank() {
+      unused_columns.push(heading)
+    }
+  }
+
+  Loaded { exam: assemble(papers, sections), unused_columns }
+}
+
+fn find_column(headings: [Text], name: Str) -> Size {
+  key = unicode.name_key(name)
+  if headings.count(heading => unicode.name_key(heading) == key) > 1 {
+    fail Problem { message: "more than one column is called {name}" }
+  }
+
+  headings.find_where(heading => unicode.name_key(heading) == key)
+    else fail Problem { message: "no column is called {name}" }
+}
+
+fn tidy(answer: Str) -> Text {
+  unicode.trim(answer).replace("\r\n", "\n").replace("\r", "\n")
+}
+
+// Each question begins with a deduction for everything, or a blank answer could only get zero if
+// the rubric had foreseen it.
+fn assemble(papers: [Paper], sections: [Section]) -> Exam {
+  var questions = List<Question>()
+  for number, section in sections {
+    var deductions: List<Deduction> = [Deduction { fault: "No credit", cost: section.maximum }]
+    deductions.extend(section.deductions)
+    texts = papers.map(paper => paper.answers[number])
+    questions.push(Question.new(section.name, section.prompt, section.maximum, deductions, texts))
+  }
+
+  Exam.new(papers.map(paper => paper.student), questions)
+}

@@ -1,0 +1,47 @@
+fn load(text: Str) -> Loaded { parse(text, rubric_file.parse("Q1 (4)\n-1 Vague\nQ2 (2)")) }
+
+fn problem_in(text: Str) -> Text {
+  _ = load(text) catch e { return e.message }
+  "no problem"
+}
+
+test "columns are found by name, and the rest are reported" {
+  loaded =
+    load("\u{feff}Time,q2, Student ,Q1,\r\n9:00,b, Ann ,\"x,\r\ny\",\r\n,,,,\r\n9:05, ,Bo,z,\r\n")
+  texts = loaded.exam.questions.map(part => part.answers.map(answer => answer.text))
+  expect texts == [["x,\ny", "z"], ["b", ""]]
+  expect loaded.exam.outcome(0).student == "Ann" and loaded.exam.outcome(1).student == "Bo"
+  expect loaded.unused_columns == ["Time"]
+}
+
+test "semicolons and tabs separate cells too" {
+  text = "student,Q1,Q2\nAnn,a,b\n".replace(",", each(";", "\t"))
+  expect load(text).exam.questions[1].answers[0].text == "b"
+}
+
+test "every question begins with a deduction for no credit" {
+  expect load("student,Q1,Q2\nAnn,a,b").exam.questions[0].deductions
+    == [Deduction { fault: "No credit", cost: 4 }, Deduction { fault: "Vague", cost: 1 }]
+}
+
+test "mistakes are explained" {
+  expect problem_in("name,Q1,Q2\nAnn,a,b") == "no column is called student"
+  expect problem_in("student,Q1\nAnn,a") == "no column is called Q2"
+  expect problem_in("student,Q1,Q2,q2\nAnn,a,b,c") == "more than one column is called Q2"
+  expect problem_in("student,Q1,Q2\n") == "it has no students"
+  expect problem_in("student,Q1,Q2\n ,a,b") == "line 2: the student has no name"
+  expect problem_in("student,Q1,Q2\nAnn,a,b\nANN,c,d")
+    == "line 3: there's already a student called ANN"
+  expect problem_in("student,Q1,Q2\nAnn,a,b\nBo,c,d,e").contains("line 3")
+}
+
+test "the names can't be loaded as the answers to a question" {
+  expect parse("student,Q1\nAnn,a", rubric_file.parse("Student (1)")) fails Problem {
+    message: "a question can't be called student",
+  }
+}
+
+test "no text causes a panic" (text: Text) {
+  _ = problem_in(text)
+  _ = problem_in("student,Q1,Q2\n{text}")
+}
