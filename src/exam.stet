@@ -16,6 +16,7 @@ pub fn Exam.paper_count(self) -> Size { @students.size }
 
 pub type Change =
   | mark(paper: Size, carried: Set<Size>)
+  | record_check(paper: Size, carried: Set<Size>)
   | reprice(id: Size, cost: Points)
   | split(id: Size, first: Deduction, second: Deduction)
   | add(Deduction)
@@ -31,6 +32,7 @@ pub fn Exam.apply(edit self, number: Size, change: Change) {
   match change {
     // allow(slow-guard): an answer carries only a few deductions.
     :mark(paper, carried) => part.mark(paper, carried)
+    :record_check(paper, carried) => part.record_check(paper, carried)
     :reprice(id, cost) => part.reprice(id, cost)
     :split(id, first, second) => part.split(id, first, second)
     :add(deduction) => part.add_deduction(deduction)

@@ -9,8 +9,16 @@ pub data Deduction { fault: Text, cost: Points, comment: Text = "" }
 // `sent_back` holds the faults that the answer carried before they were split.
 pub type Status = unseen | sent_back(List<Text>) | marked
 
+// Whether an answer got the same deductions when it came back as a consistency check.
+pub type Check = agreed | differed
+
 // An answer stores its deductions and never its score, so a score can't be out of date.
-pub data Answer { text: Text, carried: Set<Size> = Set(), status: Status = :unseen }
+pub data Answer {
+  text: Text,
+  carried: Set<Size> = Set(),
+  status: Status = :unseen,
+  check: Check? = none,
+}
 
 pub fn Answer.is_marked(self) -> Bool { @status is :marked }
 
@@ -117,6 +125,19 @@ pub fn Question.mark(edit self, paper: Size, carried: Set<Size>) {
 
   @answers[paper].carried = carried
   @answers[paper].status = :marked
+}
+
+// Notes how a consistency check went. It changes no mark, even if the deductions differ.
+pub fn Question.record_check(edit self, paper: Size, carried: Set<Size>) {
+  require paper < @answers.size
+  claim identical(self, Question { ..old self, answers: @answers })
+  claim @answers.size == (old @answers).size
+  claim every other, answer in @answers {
+    identical(answer, Answer { ..(old @answers)[other], check: answer.check })
+  }
+
+  edit answer = @answers[paper]
+  answer.check = if carried == answer.carried { :agreed } else { :differed }
 }
 
 // How many answers carry this deduction.

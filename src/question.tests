@@ -74,3 +74,12 @@ test "splitting a deduction that nobody carries, or adding one, changes no score
   question.add_deduction(half)
   expect question.scores() == [2, 4, 3] and question.deductions.size == 5
 }
+
+test "a check compares deductions and not scores, and leaves the marks alone" {
+  var question = marked_sample()
+  question.reprice(1, 1)
+  question.record_check(0, Set.of([1, 0]))
+  question.record_check(1, Set.of([1]))
+  expect question.answers.map(answer => answer.check) == [:agreed, :differed, none]
+  expect question.answers[1].carried == Set.of([0])
+}

@@ -1,10 +1,14 @@
-// The order in which one question's answers come up. It follows from the exam's seed, so it isn't
-// saved, and is the same in every sitting.
+// The order in which one question's answers come up, and which of them return as consistency
+// checks. Both follow from the exam's seed, so they aren't saved, and are the same in every
+// sitting.
 import random
 import ./question { Question }
 
-// `order` has the paper at each position.
-pub type Queue { pub readonly order: List<Size> }
+const answers_per_check = 30
+
+// `order` has the paper at each position. `checks` has the paper that's slipped in before the
+// answer at a position.
+pub type Queue { pub readonly order: List<Size>, checks: Map<Size, Size> }
   // Every paper comes up.
   claim every paper in 0..@order.size { @order.has(paper) }
   claim every paper in @order { paper < @order.size }
@@ -17,7 +21,31 @@ pub fn Queue.new(part: Question, seed: Int, number: Size) -> Queue {
   var rng = random.stream(seed, number)
   var order: List<Size> = List.filled_by(part.answers.size, paper => paper)
   rng.shuffle(edit order)
-  Queue { order }
+  Queue { order, checks: plan_checks(part, order, edit rng) }
+}
+
+// Answers from the first third return in the second half, when they've had time to be forgotten.
+// A blank one would test nothing.
+fn plan_checks(part: Question, order: [Size], edit rng: random.Rng) -> Map<Size, Size> {
+  early = order[..order.size / 3].filter(paper => not part.answers[paper].text.is_empty())
+  papers = rng.sample(early, order.size.ceil_div(answers_per_check))
+  late: List<Size> = List.filled_by(order.size / 2, from_end => order.size - 1 - from_end)
+
+  var checks = Map<Size, Size>()
+  for index, position in rng.sample(late, papers.size) { checks[position] = papers[index] }
+  checks
+}
+
+// Returns the paper to show at this position in place of a new answer, if a check is due there.
+pub fn Queue.check_at(self, part: Question, position: Size) -> Size? {
+  require position < @order.size, @order.size == part.answers.size
+
+  paper = try @checks.get(position)
+  earlier = part.answers[paper]
+  is_due = earlier.is_marked()
+    and earlier.check is none
+    and part.answers[@order[position]].status is :unseen
+  if is_due { paper } else { none }
 }
 
 // Returns the position to mark next, looking from `start` and then from the top. Answers that were

@@ -33,3 +33,35 @@ test "an answer that was sent back comes before the new ones" {
   part.split(0, vague, vague)
   expect queue.next(part, 2) == 1
 }
+
+test "a class of ninety has three checks of different answers, long after each was marked" (
+  seed: Int,
+) {
+  queue = Queue.new(class_of(90), seed, 0)
+  expect queue.checks.size == 3 and Set.of(queue.checks.values()).size == 3
+  for position, paper in queue.checks {
+    expect 45 <= position < 90 and queue.order[..30].has(paper)
+  }
+}
+
+test "a tiny class has one check or none, and a blank answer is never one" {
+  expect [0, 1, 2, 3, 30, 31].map(size => Queue.new(class_of(Size(size)), 7, 0).checks.size)
+    == [0, 0, 0, 1, 1, 2]
+  blanks = Question.new("Q1", "", 5, [vague], List.filled(90, Text()))
+  expect Queue.new(blanks, 7, 0).checks.is_empty()
+}
+
+test "a check is due once, and only while its answer has a mark to compare with" {
+  var part = class_of(3)
+  queue = Queue.new(part, 7, 0)
+  paper = queue.order[0]
+  expect queue.check_at(part, 2) is none
+  part.mark(paper, Set.of([0]))
+  expect queue.check_at(part, 2) == paper and queue.check_at(part, 1) is none
+  part.split(0, vague, vague)
+  expect queue.check_at(part, 2) is none
+  part.mark(paper, Set())
+  expect queue.check_at(part, 2) == paper
+  part.record_check(paper, Set())
+  expect queue.check_at(part, 2) is none
+}
