@@ -13,11 +13,11 @@ pub data Loaded { exam: Exam, unused_columns: List<Text> }
 // `answers` has one for each section of the rubric.
 data Paper { student: Text, answers: List<Text> }
 
-pub fn parse(text: Str, sections: [Section]) -> Loaded {
-  read_exam(text, sections) catch csv.ParseError(e) { fail Problem { message: "{e}" } }
+pub fn parse(text: Str, sections: [Section], seed: u32) -> Loaded {
+  read_exam(text, sections, seed) catch csv.ParseError(e) { fail Problem { message: "{e}" } }
 }
 
-fn read_exam(text: Str, sections: [Section]) -> Loaded {
+fn read_exam(text: Str, sections: [Section], seed: u32) -> Loaded {
   var reader = csv.named_reader(text, csv.guess_separator(text))
   headings = copy reader.names
   student_at = find_column(headings, student_column)
@@ -50,7 +50,7 @@ fn read_exam(text: Str, sections: [Section]) -> Loaded {
     }
   }
 
-  Loaded { exam: assemble(papers, sections), unused_columns }
+  Loaded { exam: assemble(papers, sections, seed), unused_columns }
 }
 
 fn find_column(headings: [Text], name: Str) -> Size {
@@ -69,7 +69,7 @@ fn tidy(answer: Str) -> Text {
 
 // Each question begins with a deduction for everything, or a blank answer could only get zero if
 // the rubric had foreseen it.
-fn assemble(papers: [Paper], sections: [Section]) -> Exam {
+fn assemble(papers: [Paper], sections: [Section], seed: u32) -> Exam {
   var questions = List<Question>()
   for number, section in sections {
     var deductions: List<Deduction> = [Deduction { fault: "No credit", cost: section.maximum }]
@@ -78,5 +78,5 @@ fn assemble(papers: [Paper], sections: [Section]) -> Exam {
     questions.push(Question.new(section.name, section.prompt, section.maximum, deductions, texts))
   }
 
-  Exam.new(papers.map(paper => paper.student), questions)
+  Exam.new(papers.map(paper => paper.student), questions, seed)
 }

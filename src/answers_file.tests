@@ -1,4 +1,6 @@
-fn load(text: Str) -> Loaded { parse(text, rubric_file.parse("Q1 (4)\n-1 Vague\nQ2 (2)")) }
+fn load(text: Str) -> Loaded {
+  parse(text, rubric_file.parse("Q1 (4)\n-1 Vague\nQ2 (2)"), 7)
+}
 
 fn problem_in(text: Str) -> Text {
   _ = load(text) catch e { return e.message }
@@ -36,7 +38,7 @@ test "mistakes are explained" {
 }
 
 test "the names can't be loaded as the answers to a question" {
-  expect parse("student,Q1\nAnn,a", rubric_file.parse("Student (1)")) fails Problem {
+  expect parse("student,Q1\nAnn,a", rubric_file.parse("Student (1)"), 7) fails Problem {
     message: "a question can't be called student",
   }
 }

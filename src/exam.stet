@@ -1,15 +1,23 @@
 // The whole exam. This is the only place that holds the students' names, and `outcome` is the only
 // way to learn a name or a total.
+import json { Json }
 import ./question { Deduction, Points, Question }
 
-pub type Exam { students: List<Text>, pub readonly questions: List<Question> }
+// `seed` decides the order in which the answers are marked.
+pub type Exam {
+  students: List<Text>,
+  pub readonly questions: List<Question>,
+  pub readonly seed: u32,
+}
   // Each question has one answer for each student, in the same order.
   claim every part in @questions { part.answers.size == @students.size }
 
-pub fn Exam.new(take students: List<Text>, take questions: List<Question>) -> Exam {
+pub Exam is Json { is_saved = true }
+
+pub fn Exam.new(take students: List<Text>, take questions: List<Question>, seed: u32) -> Exam {
   require every part in questions { part.answers.size == students.size }
 
-  Exam { students, questions }
+  Exam { students, questions, seed }
 }
 
 pub fn Exam.paper_count(self) -> Size { @students.size }

@@ -7,6 +7,7 @@ fn sample() -> Exam {
       Question.new("Q1", "", 5, deductions, ["a1", "b1"]),
       Question.new("Q2", "", 3, deductions, ["a2", "b2"]),
     ],
+    seed: 7,
   )
 }
 

@@ -1,5 +1,6 @@
 // One question: its deductions, the class's answers to it, and how those are scored. It holds no
 // names. A paper is known by its row in the class list, and a deduction by its place in the rubric.
+import json { Json }
 
 pub type Points = Size
 
@@ -34,6 +35,8 @@ pub type Question {
     every id in answer.carried { id < @deductions.size }
   }
 
+pub Question is Json
+
 pub fn Question.new(
   name: Str,
   prompt: Str,
@@ -45,6 +48,12 @@ pub fn Question.new(
   claim every answer in result.answers { not answer.is_marked() }
 
   Question { name, prompt, maximum, deductions, answers: texts.map(text => Answer { text }) }
+}
+
+pub fn Question.waiting_count(self) -> Size { @answers.count(answer => not answer.is_marked()) }
+
+pub fn Question.sent_back_count(self) -> Size {
+  @answers.count(answer => answer.status is :sent_back(_))
 }
 
 // The cost of those of the first `count` deductions that are carried.
