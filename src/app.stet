@@ -1,16 +1,116 @@
 // The state of the interface, and what the teacher can do to it. It knows nothing about keys, the
 // screen or the disk.
-import ./exam { Exam }
+import ./exam { Change, Exam }
+import ./question { Answer, Question }
+import ./queue { Queue }
+
+pub type Screen = overview | marking
+
+data Place { number: Size, position: Size }
 
 pub type App {
   pub readonly exam: Exam,
+  queues: List<Queue>,
+  pub readonly screen: Screen = :overview,
   // The question that's being marked, or is selected in the overview.
-  pub readonly number: Size,
+  pub readonly number: Size = 0,
+  // How far along that question's queue the answer on the screen is.
+  pub readonly position: Size = 0,
+  // The deductions that are ticked. They don't count until they're confirmed.
+  pub readonly ticked: Set<Size> = Set(),
+  pub readonly selected_deduction: Size = 0,
+  // The answers that were confirmed in this sitting, the latest last.
+  trail: List<Place> = [],
+  pub notice: Text = "",
 }
 
 pub fn App.new(take exam: Exam) -> App {
-  number = exam.questions.find_where(part => part.waiting_count() > 0) else 0
-  App { exam, number }
+  queues = List.filled_by(exam.questions.size, number => {
+    Queue.new(exam.questions[number], exam.seed, number)
+  })
+
+  var app = App { exam, queues }
+  app.select_unfinished_question()
+  app
 }
 
+pub fn App.question(self) -> read Question { @exam.questions[@number] }
+
+fn App.paper(self) -> Size { @queues[@number].order[@position] }
+
+// The answer on the screen.
+pub fn App.answer(self) -> Answer { @question().answers[@paper()] }
+
+fn App.apply(edit self, change: Change) { @exam.apply(@number, change) }
+
+// Moving about
+
 pub fn App.select_question(edit self, number: Size) { @number = number }
+
+fn App.select_unfinished_question(edit self) {
+  @number = @exam.questions.find_where(part => part.waiting_count() > 0) else @number
+}
+
+pub fn App.open_question(edit self) { @go_to(@queues[@number].next(@question(), 0) else 0) }
+
+pub fn App.close_question(edit self) { @screen = :overview }
+
+fn App.go_to(edit self, position: Size) {
+  @screen = :marking
+  @position = position
+  @drop_ticks()
+}
+
+// Returns false, and says why, if leaving this answer would lose something.
+pub fn App.try_to_leave(edit self) -> Bool {
+  if @screen is :overview or not @has_unconfirmed_ticks() { return true }
+  @notice = "Press Enter to keep these deductions, or Esc to drop them."
+  false
+}
+
+pub fn App.browse(edit self, step: Int) {
+  position = @position + step
+  if 0 <= position < @exam.paper_count() and @try_to_leave() { @go_to(position) }
+}
+
+// Returns to the answer that was confirmed last, which may be under another question.
+pub fn App.go_back(edit self) {
+  if not @try_to_leave() { return }
+  place = @trail.pop() else return
+  @number = place.number
+  @go_to(place.position)
+}
+
+// Marking
+
+// A new answer that's blank starts with "No credit", so that Enter can't give it full marks.
+fn App.opening_ticks(self) -> Set<Size> {
+  answer = @answer()
+  if answer.status is :unseen and answer.text.is_empty() { Set.of([0]) } else { answer.carried }
+}
+
+pub fn App.has_unconfirmed_ticks(self) -> Bool { @ticked != @opening_ticks() }
+
+pub fn App.drop_ticks(edit self) { @ticked = @opening_ticks() }
+
+pub fn App.select_deduction(edit self, id: Size) { @selected_deduction = id }
+
+pub fn App.toggle(edit self, id: Size) {
+  @selected_deduction = id
+  if @ticked.has(id) { _ = @ticked.swap_remove(id) } else { @ticked.add(id) }
+}
+
+pub fn App.confirm(edit self) {
+  @apply(:mark(@paper(), @ticked))
+  @trail.push(Place { number: @number, position: @position })
+  @advance()
+}
+
+fn App.advance(edit self) {
+  if @queues[@number].next(@question(), @position) is some(next) { return @go_to(next) }
+
+  // Stopping at the overview keeps a key that was meant for this question from marking the next.
+  @notice = "{@question().name} is finished."
+  @screen = :overview
+  @select_unfinished_question()
+}

@@ -11,11 +11,17 @@ pub type Exam {
 }
   // Each question has one answer for each student, in the same order.
   claim every part in @questions { part.answers.size == @students.size }
+  // There's always something to show, even in an exam that was read from an edited file.
+  claim @students.size > 0 and @questions.size > 0
+  claim every part in @questions { part.deductions.size > 0 }
 
 pub Exam is Json { is_saved = true }
 
 pub fn Exam.new(take students: List<Text>, take questions: List<Question>, seed: u32) -> Exam {
-  require every part in questions { part.answers.size == students.size }
+  require students.size > 0 and questions.size > 0
+  require every part in questions {
+    part.answers.size == students.size and part.deductions.size > 0
+  }
 
   Exam { students, questions, seed }
 }

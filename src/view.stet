@@ -5,13 +5,34 @@ import ./app { App }
 import ./question { Question }
 
 const bold = Style { bold: true }
+const dim = Style { dim: true }
+const warning = Style { color: :yellow, bold: true }
+
+// Commands are in lower case, so they can't clash with these. The arrows and Space reach the
+// deductions that come after the last of them.
+const deduction_keys = "0123456789ABCDEFGHIJKLMNOPQRSTUVWXYZ"
 
 // This runs again after every key or timer, so change the state only inside a handler.
 pub fn show(edit app: App) {
-  ui.column(height: :fill, padding: (1, 0), () => {
-    overview(edit app)
-    ui.key_help()
+  // A notice lasts until the next key.
+  ui.intercept_keys(_ => {
+    app.notice.clear()
+    false
   })
+
+  ui.column(height: :fill, padding: (1, 0), () => {
+    match app.screen {
+      :overview => overview(edit app)
+      :marking => marking(edit app)
+    }
+  })
+}
+
+fn footer(edit app: App, help: Str) {
+  if ui.is_pressed(:backspace) { app.go_back() }
+  if ui.is_pressed(:char('q')) and app.try_to_leave() { ui.quit() }
+  ui.text(app.notice, style: warning)
+  ui.text(help, style: dim)
 }
 
 const overview_columns = [
@@ -36,7 +57,8 @@ fn overview(edit app: App) {
     )
   })
 
-  if ui.is_pressed(:char('q'), help: "quit") { ui.quit() }
+  if ui.is_pressed(:enter) { app.open_question() }
+  footer(edit app, "↑↓ choose  Enter mark  Backspace last answer  q quit")
 }
 
 // Only the checks that are over are counted, so that those to come stay a surprise.
@@ -54,4 +76,92 @@ fn overview_cell(part: Question, column: Size) -> Text {
       }
     }
   }
+}
+
+fn marking(edit app: App) {
+  answer_panel(app)
+  deductions_panel(edit app)
+
+  for id, key in deduction_keys.bytes.first_items(app.question().deductions.size) {
+    if ui.is_pressed(:char(Char(key))) { app.toggle(id) }
+  }
+
+  if ui.is_pressed(:char(' ')) { app.toggle(app.selected_deduction) }
+  if ui.is_pressed(:enter) { app.confirm() }
+  if ui.is_pressed(:left) { app.browse(-1) }
+  if ui.is_pressed(:right) { app.browse(1) }
+  if ui.is_pressed(:escape) {
+    if app.has_unconfirmed_ticks() { app.drop_ticks() } else { app.close_question() }
+  }
+
+  footer(
+    edit app,
+    "0-9 or Space tick  Enter confirm\n←→ browse  Backspace last answer  Esc overview  q quit",
+  )
+}
+
+fn answer_panel(app: App) {
+  part = app.question()
+  marked = part.answers.size - part.waiting_count()
+  ui.row(gap: 2, () => {
+    ui.label(part.name, style: bold)
+    ui.progress_bar(marked, part.answers.size, style: Style { color: :green })
+    ui.label("{marked}/{part.answers.size} marked")
+  })
+
+  ui.column(height: :at_most(4), () => ui.text(part.prompt, style: bold))
+
+  answer = app.answer()
+  state = match answer.status {
+    :unseen => "new"
+    :sent_back(_) => "second look"
+    :marked => "marked"
+  }
+
+  // It's named after the answer's place, so that each answer is shown from its top.
+  ui.panel("Answer {app.position + 1} ({state})", height: :fill, padding: (1, 0), () => {
+    ui.scroll("answer {app.number} {app.position}", takes_focus: false, () => {
+      if answer.text.is_empty() { ui.text("(blank)", style: dim) } else { ui.text(answer.text) }
+    })
+  })
+}
+
+fn deductions_panel(edit app: App) {
+  part = app.question()
+  title = "Score {part.score_with(app.ticked)}/{part.maximum}"
+  var selected = app.selected_deduction
+  ui.panel(title, padding: (1, 0), () => {
+    count = part.deductions.size
+    selected = ui.list(
+      "deductions",
+      count,
+      selected,
+      takes_focus: false,
+      height: :fixed(min(count, 10)),
+      id => { deduction_row(part, id, app.ticked.has(id)) },
+    )
+  })
+
+  app.select_deduction(selected)
+}
+
+fn deduction_row(part: Question, id: Size, is_ticked: Bool) {
+  deduction = part.deductions[id]
+  key = if deduction_keys.get(id) is some(byte) { Char(byte) } else { ' ' }
+  style = if is_ticked { Style { color: :red, bold: true } } else { Style {} }
+  ui.row(gap: 1, () => {
+    ui.label(
+      "{key} [{if is_ticked { "x" } else { " " }}] {"-{deduction.cost}".pad_start(3)}",
+      style: style,
+    )
+    ui.styled_text(
+      runs: [
+        tui.Run { text: deduction.fault, style },
+        tui.Run { text: "  {deduction.comment}", style: dim },
+      ],
+      wraps: false,
+      width: :fill,
+    )
+    ui.label("{part.carriers(id)} so far", style: dim)
+  })
 }

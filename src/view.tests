@@ -1,5 +1,6 @@
 // A Session runs the view with no terminal.
 import ./answers_file
+import ./queue { Queue }
 import ./rubric_file
 
 const rubric = """
@@ -36,4 +37,74 @@ test "the overview lists the questions and how far they've got" {
   screen = desk.press("")
   expect screen.contains("0 of 2 papers are fully marked.")
   expect screen.lines().any(line => line.contains("Q2  How fast?") and line.contains("0/2"))
+}
+
+const escape = "\x1b"
+const left = "\x1b[D"
+const right = "\x1b[C"
+const down = "\x1b[B"
+const backspace = "\x7f"
+
+// The scores of one question, in the order in which its answers come up.
+fn Desk.scores(self, number: Size) -> List<Int?> {
+  part = @app.exam.questions[number]
+  Queue.new(part, @app.exam.seed, number).order.map(paper => part.score(paper))
+}
+
+test "single keys tick deductions, and Enter confirms them" {
+  var desk = Desk.new(2)
+  screen = desk.press("\r12")
+  expect screen.contains("Score 2/5") and screen.contains("2 [x]  -2 No density  Mention density.")
+  expect desk.scores(0) == [none, none]
+  expect desk.press("1\r").contains("Answer 2 (new)") and desk.scores(0) == [3, none]
+  expect desk.press("9").contains("Score 5/5")
+}
+
+test "the class is taken through one question, and then the next" {
+  var desk = Desk.new(2)
+  expect desk.press("\r1\r\r").contains("Q1 is finished.")
+  expect desk.press("\r").contains("How fast?")
+  expect desk.press("0\r1\r").contains("2 of 2 papers are fully marked.")
+  expect desk.scores(0) == [4, 5] and desk.scores(1) == [0, 2]
+}
+
+test "ticks aren't lost by leaving an answer" {
+  var desk = Desk.new(2)
+  expect desk.press("\r1{each(right, "q", backspace)}").contains("Press Enter to keep")
+  expect not desk.session.has_quit()
+  screen = desk.press(escape)
+  expect screen.contains("Answer 1 (new)") and screen.contains("Score 5/5")
+  expect desk.press(escape).contains("fully marked")
+}
+
+test "an earlier answer can be marked again" {
+  var desk = Desk.new(2)
+  screen = desk.press("\r1\r{each(left, backspace)}")
+  expect screen.contains("Answer 1 (marked)") and screen.contains("Score 4/5")
+  expect desk.press("2\r").contains("Answer 2 (new)") and desk.scores(0) == [2, none]
+}
+
+test "Backspace returns to a question that was just finished" {
+  var desk = Desk.new(1)
+  expect desk.press("\r1\r\r{backspace}").contains("Score 4/5")
+}
+
+test "a blank answer starts with no credit" {
+  var desk = Desk.with_answers("student,Q1,Q2\nAnn, ,x")
+  expect desk.press("\r").contains("(blank)")
+  _ = desk.press("\r")
+  expect desk.scores(0) == [0]
+}
+
+test "a long answer scrolls, and the next one starts at its top" {
+  long = "\"top{"\nmore".repeat(20)}\nbottom\""
+  var desk = Desk.with_answers("student,Q1,Q2\nAnn,{long},x\nBo,{long},x")
+  expect not desk.press("\r").contains("bottom")
+  expect desk.press("\x1b[6~\x1b[6~").contains("bottom")
+  expect desk.press("\r").contains("top")
+}
+
+test "the arrows and Space tick a deduction too" {
+  var desk = Desk.new(1)
+  expect desk.press("\r{down}{down} ").contains("Score 3/5")
 }
