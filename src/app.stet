@@ -10,6 +10,8 @@ data Place { number: Size, position: Size }
 
 pub type App {
   pub readonly exam: Exam,
+  // Counts the changes to `exam`.
+  pub readonly revision: Int = 0,
   queues: List<Queue>,
   pub readonly screen: Screen = :overview,
   // The question that's being marked, or is selected in the overview.
@@ -22,6 +24,8 @@ pub type App {
   // The answers that were confirmed in this sitting, the latest last.
   trail: List<Place> = [],
   pub notice: Text = "",
+  // Why the latest changes aren't on the disk.
+  pub save_error: Text? = none,
 }
 
 pub fn App.new(take exam: Exam) -> App {
@@ -41,7 +45,10 @@ fn App.paper(self) -> Size { @queues[@number].order[@position] }
 // The answer on the screen.
 pub fn App.answer(self) -> Answer { @question().answers[@paper()] }
 
-fn App.apply(edit self, change: Change) { @exam.apply(@number, change) }
+fn App.apply(edit self, change: Change) {
+  @exam.apply(@number, change)
+  @revision += 1
+}
 
 // Moving about
 
@@ -62,9 +69,15 @@ fn App.go_to(edit self, position: Size) {
 }
 
 // Returns false, and says why, if leaving this answer would lose something.
-pub fn App.try_to_leave(edit self) -> Bool {
+fn App.try_to_leave(edit self) -> Bool {
   if @screen is :overview or not @has_unconfirmed_ticks() { return true }
   @notice = "Press Enter to keep these deductions, or Esc to drop them."
+  false
+}
+
+pub fn App.try_to_quit(edit self) -> Bool {
+  if @save_error is none { return @try_to_leave() }
+  @notice = "Quitting now would lose marks. Ctrl-C quits anyway."
   false
 }
 

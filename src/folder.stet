@@ -13,3 +13,8 @@ pub fn create(folder: Path, exam: Exam) {
 }
 
 pub fn read_exam(folder: Path) -> Exam { json.decode_saved<Exam>(io.read(marks_file(folder))) }
+
+// Two sittings would overwrite each other's marks, so the second fails with `busy`.
+pub fn lock(folder: Path) -> io.Lock { io.lock("{folder}/", 0s) }
+
+pub fn save(folder: Path, exam: Exam) { io.save(marks_file(folder), json.encode(exam)) }

@@ -8,11 +8,10 @@ import system
 import terminal
 import extra/term_ui as ui
 import ./answers_file
-import ./app { App }
 import ./exam { Exam }
 import ./folder
 import ./rubric_file
-import ./view
+import ./sitting { Sitting }
 
 // Marks a class's short answers by a rubric, one question at a time.
 type Command =
@@ -66,11 +65,11 @@ fn open_exam(from: Path) -> Exam {
 }
 
 // Takes over the terminal, runs the view until it ends, and then puts the terminal back.
-fn run_on_screen(edit app: App) -> ui.Ending {
+fn run_on_screen(edit current: Sitting, place: Path) -> ui.Ending {
   (ending, received) = terminal.full_screen(time_to_stop, screen => with ScreenIo = screen.io() {
     options = ui.Options { uses_alt: false, uses_mouse: false }
-    ui.run(edit app, options, (edit draft, edit provider) => with ui.View = edit provider {
-      view.show(edit draft)
+    ui.run(edit current, options, (edit draft, edit provider) => with ui.View = edit provider {
+      draft.show(place)
     })
   }) catch e {
     fail Failure { message: "can't use the terminal: {e}" }
@@ -82,8 +81,29 @@ fn run_on_screen(edit app: App) -> ui.Ending {
 }
 
 fn mark(place: Path) -> ui.Ending {
-  var app = App.new(open_exam(place))
-  run_on_screen(edit app)
+  _lock = folder.lock(place) catch e {
+    if e.reason is :busy {
+      fail Failure { message: "that exam is being marked in another window" }
+    }
+
+    fail Failure { message: "can't open the exam: {e.unquoted()}" }
+  }
+
+  var current = Sitting.new(open_exam(place))
+  ending = run_on_screen(edit current, place) catch e {
+    save_at_end(edit current, place)
+    fail e
+  }
+
+  save_at_end(edit current, place)
+  ending
+}
+
+// A save may have failed, or been cut short by a signal.
+fn save_at_end(edit current: Sitting, place: Path) {
+  current.save(place) catch e {
+    fail Failure { message: "the latest marks weren't saved: {e.unquoted()}" }
+  }
 }
 
 fn run(command: Command) -> u8 {

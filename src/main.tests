@@ -1,8 +1,8 @@
 // These tests run the real main on a simulated machine.
 import extra/tui
 import server/scenarios {
-  CommandResult, HostProcess, becomes_true, check_all_or_nothing, read_file, run_command,
-  start_command, write_file,
+  CommandResult, HostProcess, becomes_true, read_file, run_command, power_loss, set_disk_fault,
+  wait, start_command, write_file,
 }
 
 const load_command = "load exam answers.csv rubric.txt"
@@ -94,5 +94,80 @@ test "a file that breaks the exam's rules is refused" with scenarios {
     (good, bad) = each((`"Bo"`, `"Bo","Cy"`), (`"carried":[]`, `"carried":[2]`), ("}]}", ""))
     write_file("exam/marks.json", saved.replace(good, bad))
     expect_refusal("mark exam", "marks.json is damaged")
+  })
+}
+
+test "a load happens completely or not at all" with scenarios {
+  with_files(() => {
+    simulate(() => _ = run_command(load_command))
+    if read_file("exam/marks.json") is none { expect run_command(load_command).exit_code == 0 }
+    press(resume(), "", "0 of 2 papers")
+  })
+}
+
+test "a confirmed mark survives a kill or a power cut, and marking resumes after it"
+    with scenarios {
+  with_files(() => {
+    process = load_and_start()
+    press(process, "\r1\r", "Answer 2")
+    if each(true, false) { power_loss() } else { process.signal(:kill) }
+    wait(1s)
+
+    next = resume()
+    press(next, "\r", "Answer 2 (new)")
+    press(next, "\x1b[D", "Score 3/5")
+  })
+}
+
+test "whatever fails, the screen doesn't move on from an unsaved mark in silence" with scenarios {
+  with_files(() => {
+    process = load_and_start()
+    press(process, "\r1", "Score 3/5")
+    simulate(() => {
+      process.type_text("\r")
+      wait(1s)
+    })
+
+    shown = screen(process)
+    power_loss()
+    next = resume()
+    if shown.contains("Answer 2") and not shown.contains("NOT SAVED") {
+      press(next, "", "1 of 2 papers")
+    }
+  })
+}
+
+test "a full disk is reported, and the mark is saved once there's room" with scenarios {
+  with_files(() => {
+    process = load_and_start()
+    set_disk_fault(:full)
+    press(process, "\r1\r", "NOT SAVED")
+    press(process, "q", "Quitting now would lose marks")
+    set_disk_fault(:ok)
+    expect becomes_true(5s, () => not screen(process).contains("NOT SAVED"))
+    power_loss()
+    press(resume(), "", "1 of 2 papers")
+  })
+}
+
+test "leaving with marks that can't be saved is a failure" with scenarios {
+  with_files(() => {
+    process = load_and_start()
+    set_disk_fault(:full)
+    press(process, "\r1\r", "NOT SAVED")
+    process.type_text("\x03")
+    expect process.wait_for_exit(5s) == 1
+    expect process.stderr().contains("the latest marks weren't saved")
+  })
+}
+
+test "a second sitting is refused until the first has ended" with scenarios {
+  with_files(() => {
+    first = load_and_start()
+    expect_refusal("mark exam", "being marked in another window")
+    press(first, "\r1\r", "Answer 2")
+    first.signal(:term)
+    expect first.wait_for_exit(10s) is not none
+    press(resume(), "", "1 of 2 papers")
   })
 }

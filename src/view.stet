@@ -6,6 +6,7 @@ import ./question { Question }
 
 const bold = Style { bold: true }
 const dim = Style { dim: true }
+const alarm = Style { color: :red, bold: true }
 const warning = Style { color: :yellow, bold: true }
 
 // Commands are in lower case, so they can't clash with these. The arrows and Space reach the
@@ -25,12 +26,14 @@ pub fn show(edit app: App) {
       :overview => overview(edit app)
       :marking => marking(edit app)
     }
+
+    if app.save_error is some(reason) { ui.text("NOT SAVED, still trying: {reason}", style: alarm) }
   })
 }
 
 fn footer(edit app: App, help: Str) {
   if ui.is_pressed(:backspace) { app.go_back() }
-  if ui.is_pressed(:char('q')) and app.try_to_leave() { ui.quit() }
+  if ui.is_pressed(:char('q')) and app.try_to_quit() { ui.quit() }
   ui.text(app.notice, style: warning)
   ui.text(help, style: dim)
 }

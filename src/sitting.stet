@@ -1,0 +1,37 @@
+// One run of the marking screen, which keeps the folder in step with what the teacher does.
+import extra/term_ui as ui
+import ./app { App }
+import ./exam { Exam }
+import ./folder
+import ./view
+
+const retry_interval = 2s
+
+pub type Sitting {
+  app: App,
+  // The app's revision when a save last succeeded, and when one was last tried.
+  saved_revision: Int = 0,
+  tried_revision: Int = 0,
+}
+
+pub fn Sitting.new(take exam: Exam) -> Sitting { Sitting { app: App.new(exam) } }
+
+// A change is saved before the next frame is drawn, so the screen never moves on from a mark that
+// isn't on the disk without saying so.
+pub fn Sitting.show(edit self, place: Path) {
+  view.show(edit @app)
+
+  is_retry_due = @saved_revision != @app.revision and ui.every("retry", retry_interval)
+  if @tried_revision != @app.revision or is_retry_due {
+    @save(place) catch e { @app.save_error = e.unquoted() }
+  }
+}
+
+pub fn Sitting.save(edit self, place: Path) {
+  if @saved_revision == @app.revision { return }
+
+  @tried_revision = @app.revision
+  folder.save(place, @app.exam)
+  @saved_revision = @app.revision
+  @app.save_error = none
+}
