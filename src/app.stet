@@ -4,7 +4,8 @@ import ./exam { Change, Exam }
 import ./question { Answer, Question }
 import ./queue { Queue }
 
-pub type Screen = overview | marking
+// `comparing` follows a consistency check that differed from this paper's mark.
+pub type Screen = overview | marking | comparing(paper: Size)
 
 data Place { number: Size, position: Size }
 
@@ -40,10 +41,27 @@ pub fn App.new(take exam: Exam) -> App {
 
 pub fn App.question(self) -> read Question { @exam.questions[@number] }
 
-fn App.paper(self) -> Size { @queues[@number].order[@position] }
+fn App.due_check(self) -> Size? { @queues[@number].check_at(@question(), @position) }
 
-// The answer on the screen.
-pub fn App.answer(self) -> Answer { @question().answers[@paper()] }
+fn App.paper(self) -> Size {
+  if @screen is :comparing(paper) { return paper }
+  @due_check() else @queues[@number].order[@position]
+}
+
+// The answer on the screen. A check is passed off as a new answer here, so the view has nothing to
+// give it away by.
+pub fn App.answer(self) -> Answer {
+  answer = @question().answers[@paper()]
+  if @screen is not :comparing(_) and @due_check() is not none {
+    Answer { text: answer.text }
+  } else {
+    answer
+  }
+}
+
+fn App.position_of(self, paper: Size) -> Size {
+  @queues[@number].order.find(paper) else panic("every paper is in the queue")
+}
 
 fn App.apply(edit self, change: Change) {
   @exam.apply(@number, change)
@@ -114,9 +132,29 @@ pub fn App.toggle(edit self, id: Size) {
 }
 
 pub fn App.confirm(edit self) {
-  @apply(:mark(@paper(), @ticked))
-  @trail.push(Place { number: @number, position: @position })
+  paper = @paper()
+  @trail.push(Place { number: @number, position: @position_of(paper) })
+  if @due_check() is not none { return @confirm_check(paper) }
+
+  @apply(:mark(paper, @ticked))
   @advance()
+}
+
+fn App.confirm_check(edit self, paper: Size) {
+  @apply(:record_check(paper, @ticked))
+  if @question().answers[paper].check == :differed {
+    @screen = :comparing(paper)
+  } else {
+    @notice = "That was a consistency check, and you marked it the same both times."
+    @go_to(@position)
+  }
+}
+
+pub fn App.keep_first_mark(edit self) { @go_to(@position) }
+
+pub fn App.use_second_mark(edit self) {
+  @apply(:mark(@paper(), @ticked))
+  @go_to(@position)
 }
 
 fn App.advance(edit self) {

@@ -25,6 +25,7 @@ pub fn show(edit app: App) {
     match app.screen {
       :overview => overview(edit app)
       :marking => marking(edit app)
+      :comparing(_) => comparison(edit app)
     }
 
     if app.save_error is some(reason) { ui.text("NOT SAVED, still trying: {reason}", style: alarm) }
@@ -115,15 +116,16 @@ fn answer_panel(app: App) {
   ui.column(height: :at_most(4), () => ui.text(part.prompt, style: bold))
 
   answer = app.answer()
-  state = match answer.status {
-    :unseen => "new"
-    :sent_back(_) => "second look"
-    :marked => "marked"
+  title = match answer.status {
+    _ if app.screen is :comparing(_) => "Consistency check"
+    :unseen => "Answer {app.position + 1} (new)"
+    :sent_back(_) => "Answer {app.position + 1} (second look)"
+    :marked => "Answer {app.position + 1} (marked)"
   }
 
-  // It's named after the answer's place, so that each answer is shown from its top.
-  ui.panel("Answer {app.position + 1} ({state})", height: :fill, padding: (1, 0), () => {
-    ui.scroll("answer {app.number} {app.position}", takes_focus: false, () => {
+  ui.panel(title, height: :fill, padding: (1, 0), () => {
+    // Its name changes with the answer, so that each one is shown from its top.
+    ui.scroll("{app.position} {answer.text}", takes_focus: false, () => {
       if answer.text.is_empty() { ui.text("(blank)", style: dim) } else { ui.text(answer.text) }
     })
   })
@@ -167,4 +169,32 @@ fn deduction_row(part: Question, id: Size, is_ticked: Bool) {
     )
     ui.label("{part.carriers(id)} so far", style: dim)
   })
+}
+
+// The choice takes letters, so that a digit or an Enter typed ahead can't make it.
+fn comparison(edit app: App) {
+  answer_panel(app)
+  ui.text("You've marked this answer before, with different deductions.", style: warning)
+  ui.row(() => {
+    mark_panel("First", app.question(), app.answer().carried)
+    mark_panel("Second", app.question(), app.ticked)
+  })
+
+  ui.text("k keep the first mark  u use the second", style: dim)
+  if ui.is_pressed(:char('k')) { app.keep_first_mark() }
+  if ui.is_pressed(:char('u')) { app.use_second_mark() }
+}
+
+fn mark_panel(which: Str, part: Question, carried: Set<Size>) {
+  ui.panel(
+    "{which}: {part.score_with(carried)}/{part.maximum}",
+    width: :fill,
+    padding: (1, 0),
+    () => {
+      if carried.is_empty() { ui.label("No deductions", style: dim) }
+      for id, deduction in part.deductions {
+        if carried.has(id) { ui.label("-{deduction.cost} {deduction.fault}") }
+      }
+    },
+  )
 }

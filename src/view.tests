@@ -108,3 +108,50 @@ test "the arrows and Space tick a deduction too" {
   var desk = Desk.new(1)
   expect desk.press("\r{down}{down} ").contains("Score 3/5")
 }
+
+// In a class of three, the first answer returns as a check before the third.
+fn at_check() -> Desk {
+  var desk = Desk.new(3)
+  _ = desk.press("\r1\r2\r")
+  desk
+}
+
+fn Desk.text_at(self, position: Size) -> Text {
+  part = @app.exam.questions[0]
+  part.answers[Queue.new(part, @app.exam.seed, 0).order[position]].text
+}
+
+test "a check looks exactly like the new answer that it stands in for" {
+  var desk = at_check()
+  keys = each("", "2", "{left}{right}", "{escape}\r")
+  check = desk.press(keys)
+  expect check.contains(desk.text_at(0))
+
+  // This desk has already had its check, and is otherwise in the same state.
+  var other = at_check()
+  _ = other.press("1\r")
+  expect other.press("x{keys}") == check.replace(desk.text_at(0), desk.text_at(2))
+}
+
+test "a check that agrees is counted, and the queue goes on" {
+  var desk = at_check()
+  screen = desk.press("1\r")
+  expect screen.contains("the same both times") and screen.contains(desk.text_at(2))
+  expect desk.press("\r").contains("1/1") and desk.scores(0) == [4, 3, 5]
+}
+
+test "a check that differs changes the mark only if the teacher chooses that" {
+  var desk = at_check()
+  screen = desk.press("2\r\r1\r")
+  expect screen.contains("First: 4/5") and screen.contains("Second: 3/5")
+  expect screen.contains(desk.text_at(0)) and desk.scores(0) == [4, 3, none]
+
+  (key, score) = each(("k", 4), ("u", 3))
+  expect desk.press(key).contains(desk.text_at(2))
+  expect desk.press("\r").contains("0/1") and desk.scores(0) == [score, 3, 5]
+}
+
+test "Backspace after a check returns to the answer that was checked" {
+  var desk = at_check()
+  expect desk.press("1\r{backspace}").contains("Answer 1 (marked)")
+}
