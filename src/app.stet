@@ -1,6 +1,7 @@
 // The state of the interface, and what the teacher can do to it. It knows nothing about keys, the
 // screen or the disk.
 import ./exam { Change, Exam }
+import ./form { Fields, Form }
 import ./question { Answer, Question }
 import ./queue { Queue }
 
@@ -24,6 +25,9 @@ pub type App {
   pub readonly selected_deduction: Size = 0,
   // The answers that were confirmed in this sitting, the latest last.
   trail: List<Place> = [],
+  pub form: Form? = none,
+  // Why the form was last refused.
+  pub readonly form_problem: Text = "",
   pub notice: Text = "",
   // Why the latest changes aren't on the disk.
   pub save_error: Text? = none,
@@ -164,4 +168,49 @@ fn App.advance(edit self) {
   @notice = "{@question().name} is finished."
   @screen = :overview
   @select_unfinished_question()
+}
+
+// Changing the rubric
+
+pub fn App.start_reprice(edit self) { @open_form(:reprice(@selected_deduction, "")) }
+
+pub fn App.start_split(edit self) {
+  whole = @question().deductions[@selected_deduction]
+  first = Fields { fault: whole.fault, comment: whole.comment }
+  @open_form(:split(@selected_deduction, first, Fields {}))
+}
+
+pub fn App.start_new_deduction(edit self) { @open_form(:add(Fields {})) }
+
+fn App.open_form(edit self, take typed: Form) {
+  @form = typed
+  @form_problem.clear()
+}
+
+pub fn App.submit_form(edit self) {
+  typed = @form else return
+  change = typed.change() catch e {
+    @form_problem = e.message
+    return
+  }
+
+  paper = @paper()
+  @apply(change)
+  @form = none
+  match typed {
+    :reprice(id, _) =>
+      @notice = "Regraded {@question().carriers(id).with_noun("answer", "answers")}."
+    :split(id, _, _) => @after_split(id, paper)
+    :add(_) => @selected_deduction = @question().deductions.size - 1
+  }
+}
+
+// `paper` is the one that was on the screen, and it stays there.
+fn App.after_split(edit self, id: Size, paper: Size) {
+  waiting = @question().sent_back_count().with_noun("answer is", "answers are")
+  @notice = "{waiting} waiting for a second look."
+  _ = @ticked.swap_remove(id)
+
+  // If it was a check and has just been sent back, it has no mark left to compare with.
+  if @paper() != paper { @go_to(@position_of(paper)) }
 }

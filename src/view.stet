@@ -2,6 +2,7 @@
 import extra/term_ui as ui
 import extra/tui { Style }
 import ./app { App }
+import ./form_view
 import ./question { Question }
 
 const bold = Style { bold: true }
@@ -30,6 +31,8 @@ pub fn show(edit app: App) {
 
     if app.save_error is some(reason) { ui.text("NOT SAVED, still trying: {reason}", style: alarm) }
   })
+
+  form_view.show(edit app)
 }
 
 fn footer(edit app: App, help: Str) {
@@ -84,6 +87,11 @@ fn overview_cell(part: Question, column: Size) -> Text {
 
 fn marking(edit app: App) {
   answer_panel(app)
+  if app.answer().status is :sent_back(faults) {
+    carried = faults.map(fault => "“{fault}”").join(" and ")
+    ui.text("This carried {carried} before the split. Tick what applies now.", style: warning)
+  }
+
   deductions_panel(edit app)
 
   for id, key in deduction_keys.bytes.first_items(app.question().deductions.size) {
@@ -92,6 +100,9 @@ fn marking(edit app: App) {
 
   if ui.is_pressed(:char(' ')) { app.toggle(app.selected_deduction) }
   if ui.is_pressed(:enter) { app.confirm() }
+  if ui.is_pressed(:char('r')) { app.start_reprice() }
+  if ui.is_pressed(:char('s')) { app.start_split() }
+  if ui.is_pressed(:char('n')) { app.start_new_deduction() }
   if ui.is_pressed(:left) { app.browse(-1) }
   if ui.is_pressed(:right) { app.browse(1) }
   if ui.is_pressed(:escape) {
@@ -100,7 +111,7 @@ fn marking(edit app: App) {
 
   footer(
     edit app,
-    "0-9 or Space tick  Enter confirm\n←→ browse  Backspace last answer  Esc overview  q quit",
+    "0-9 or Space tick  Enter confirm  ↑↓ choose  r reprice  s split  n new\n←→ browse  Backspace last answer  Esc overview  q quit",
   )
 }
 

@@ -155,3 +155,54 @@ test "Backspace after a check returns to the answer that was checked" {
   var desk = at_check()
   expect desk.press("1\r{backspace}").contains("Answer 1 (marked)")
 }
+
+// Splits the selected deduction into Hazy, which costs 1, and Wrong, which costs 4.
+const split_keys = "s\x15Hazy\r1\r\rWrong\r4\rStart again.\r"
+
+test "repricing regrades earlier answers, and the one on the screen" {
+  var desk = Desk.new(2)
+  expect desk.press("\r1\r1r").contains("It costs 1. This regrades 1 answer.")
+  screen = desk.press("3\r")
+  expect screen.contains("Regraded 1 answer.") and screen.contains("Score 2/5")
+  expect desk.scores(0) == [2, none]
+}
+
+test "a form refuses a mistake, and Esc leaves the rubric alone" {
+  var desk = Desk.new(2)
+  (keys, problem) = each(
+    ("r\r", "whole number"),
+    ("r-1\r", "whole number"),
+    ("r1.5\r", "whole number"),
+    ("n\r1\r\r", "Name the fault."),
+    ("s\r1\r\rvague\r1\r\r", "its own fault"),
+  )
+  expect desk.press("\r1{keys}").contains(problem)
+  expect desk.press(escape).contains("Score 4/5") and desk.app.revision == 0
+}
+
+test "a split brings back the answers that carried the deduction, before any new one" {
+  var desk = Desk.new(12)
+  _ = desk.press("\r12\r2\r1\r1")
+  screen = desk.press(split_keys)
+  expect screen.contains("2 answers are waiting") and screen.contains("Answer 4 (new)")
+  expect screen.contains("Score 5/5") and screen.contains("3 [ ]  -4 Wrong  Start again.")
+  expect desk.scores(0)[..4] == [none, 3, none, none]
+
+  first = desk.press("3\r")
+  expect first.contains("Answer 1 (second look)") and first.contains("This carried “Vague”")
+  expect desk.press("1\r").contains("Answer 3 (second look)")
+  expect desk.press("3\r").contains("Answer 5 (new)") and desk.scores(0)[..4] == [2, 3, 1, 1]
+}
+
+test "a check whose answer is sent back becomes that answer's second look" {
+  var desk = at_check()
+  screen = desk.press("1{split_keys}")
+  expect screen.contains("Answer 1 (second look)") and screen.contains(desk.text_at(0))
+}
+
+test "new deductions get capital letters after 9, and the arrows reach those after Z" {
+  var desk = Desk.new(1)
+  _ = desk.press("\r")
+  for id in 3..=36 { _ = desk.press("nFault {id}\r1\r\r") }
+  expect desk.press(" AZ").contains("Score 2/5") and desk.app.ticked == Set.of([10, 35, 36])
+}
