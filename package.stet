@@ -4,3 +4,6 @@ stet 55 sha384:26ddffcae810c9e652173bd82c143449b901fbec22662ef3d37be99e9c436ea6b
 limits src/main.stet
   may read args
   may edit $1
+  // Names and totals go into the feedback, and never onto the screen.
+  only src/feedback may use src/exam.Exam.outcome
+  only src/folder may use src/feedback.files

@@ -28,6 +28,7 @@ pub type App {
   pub form: Form? = none,
   // Why the form was last refused.
   pub readonly form_problem: Text = "",
+  pub is_release_wanted: Bool = false,
   pub notice: Text = "",
   // Why the latest changes aren't on the disk.
   pub save_error: Text? = none,

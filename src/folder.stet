@@ -3,8 +3,11 @@
 import io
 import json
 import ./exam { Exam }
+import ./feedback
 
 fn marks_file(folder: Path) -> Path { "{folder}/marks.json" }
+
+fn feedback_folder(folder: Path) -> Path { "{folder}/feedback" }
 
 // Fails with `exists` if the folder already holds an exam.
 pub fn create(folder: Path, exam: Exam) {
@@ -17,4 +20,31 @@ pub fn read_exam(folder: Path) -> Exam { json.decode_saved<Exam>(io.read(marks_f
 // Two sittings would overwrite each other's marks, so the second fails with `busy`.
 pub fn lock(folder: Path) -> io.Lock { io.lock("{folder}/", 0s) }
 
-pub fn save(folder: Path, exam: Exam) { io.save(marks_file(folder), json.encode(exam)) }
+// Replaces the saved exam `was` with `now`, and returns how many feedback files that made wrong.
+// Those are removed first, so that even a crash leaves none that disagrees with the saved marks.
+pub fn save(folder: Path, was: Exam, now: Exam) -> Size {
+  claim before io.save(_, _) { withdraw returned _ }
+
+  withdrawn = withdraw(feedback_folder(folder), was, now)
+  io.save(marks_file(folder), json.encode(now))
+  withdrawn
+}
+
+fn withdraw(sheets: Path, was: Exam, now: Exam) -> Size {
+  names = io.list_names(sheets) catch io.Error { reason: :missing | :not_folder, .. } { return 0 }
+  present = Set.of(names)
+  current = Set.of(feedback.files(now))
+  stale = feedback.files(was).filter(file => present.has(file.name) and not current.has(file))
+  for file in stale { io.remove("{sheets}/{file.name}", durable: false) }
+
+  // This is needed even if nothing is left to remove, since an earlier try may have failed here.
+  io.sync(sheets)
+  stale.size
+}
+
+// Pass only the exam that's saved.
+pub fn release(folder: Path, exam: Exam) {
+  sheets = feedback_folder(folder)
+  io.make_folders(sheets)
+  for file in feedback.files(exam) { io.save("{sheets}/{file.name}", file.text) }
+}

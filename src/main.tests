@@ -171,3 +171,66 @@ test "a second sitting is refused until the first has ended" with scenarios {
     press(resume(), "", "1 of 2 papers")
   })
 }
+
+// The total on each student's sheet, if it has been written.
+fn released_totals() -> List<Text> {
+  ["01-ann", "02-bo"]
+    .filter_map(name => read_file("exam/feedback/{name}.txt"))
+    .map(sheet => Text(sheet.lines()[1]))
+    .sorted()
+}
+
+// One paper carries the deduction and the other doesn't. It ends on the first of those.
+fn mark_and_release() -> HostProcess {
+  process = load_and_start()
+  press(process, "\r1\r\rf", "Wrote 2 sheets")
+  expect released_totals() == ["Total: 3/5", "Total: 5/5"]
+  press(process, "\r", "Score 3/5")
+  process
+}
+
+test "feedback is written only for the papers that are fully marked" with scenarios {
+  with_files(() => {
+    process = load_and_start()
+    press(process, "f", "No paper is fully marked yet")
+    expect read_file("exam/feedback/totals.csv") is none
+    press(process, "\r1\r\x1b", "1 of 2 papers")
+    press(process, "f", "Wrote 1 sheet and the totals to exam/feedback. Withheld: 1.")
+    expect released_totals() == ["Total: 3/5"]
+  })
+}
+
+test "a change removes just the feedback that it makes wrong" with scenarios {
+  with_files(() => {
+    process = mark_and_release()
+    write_file("exam/feedback/mine.txt", "not the program's")
+    press(process, each("1\r", "r1\r", "s\r1\r\rWrong\r4\r\r"), "Removed 2 feedback files")
+    expect released_totals() == ["Total: 5/5"] and read_file("exam/feedback/totals.csv") is none
+    expect read_file("exam/feedback/mine.txt") is not none
+  })
+}
+
+test "marks that can't be saved aren't released" with scenarios {
+  with_files(() => {
+    process = load_and_start()
+    set_disk_fault(:full)
+    press(process, "\r1\r\rf", "Can't write the feedback")
+    expect released_totals().is_empty()
+  })
+}
+
+test "whatever fails during a split, no total is left out for an unmarked paper" with scenarios {
+  with_files(() => {
+    process = mark_and_release()
+    press(process, "s\r1\r\rWrong\r4\r", "This sends back 1 answer.")
+    simulate(() => {
+      process.type_text("\r")
+      wait(5s)
+    })
+
+    power_loss()
+    if not screen(resume()).contains("2 of 2 papers") {
+      expect released_totals() == ["Total: 5/5"] and read_file("exam/feedback/totals.csv") is none
+    }
+  })
+}

@@ -9,12 +9,13 @@ const retry_interval = 2s
 
 pub type Sitting {
   app: App,
+  saved: Exam,
   // The app's revision when a save last succeeded, and when one was last tried.
   saved_revision: Int = 0,
   tried_revision: Int = 0,
 }
 
-pub fn Sitting.new(take exam: Exam) -> Sitting { Sitting { app: App.new(exam) } }
+pub fn Sitting.new(take exam: Exam) -> Sitting { Sitting { app: App.new(exam), saved: exam } }
 
 // A change is saved before the next frame is drawn, so the screen never moves on from a mark that
 // isn't on the disk without saying so.
@@ -25,13 +26,37 @@ pub fn Sitting.show(edit self, place: Path) {
   if @tried_revision != @app.revision or is_retry_due {
     @save(place) catch e { @app.save_error = e.unquoted() }
   }
+
+  if replace(edit @app.is_release_wanted, false) {
+    @app.notice = @release(place) catch e { "Can't write the feedback: {e.unquoted()}" }
+  }
+}
+
+// Returns what to tell the teacher.
+fn Sitting.release(edit self, place: Path) -> Text {
+  @save(place)
+  finished = @saved.finished_count()
+  if finished == 0 {
+    return "No paper is fully marked yet, so there's no feedback to write."
+  }
+
+  folder.release(place, @saved)
+  sheets = finished.with_noun("sheet", "sheets")
+  withheld = @saved.paper_count() - finished
+  "Wrote {sheets} and the totals to {place.display()}/feedback. Withheld: {withheld}."
 }
 
 pub fn Sitting.save(edit self, place: Path) {
   if @saved_revision == @app.revision { return }
 
   @tried_revision = @app.revision
-  folder.save(place, @app.exam)
+  withdrawn = folder.save(place, @saved, @app.exam)
+  @saved = @app.exam
   @saved_revision = @app.revision
   @app.save_error = none
+  if withdrawn > 0 {
+    files = withdrawn.with_noun("feedback file", "feedback files")
+    news = "Removed {files} that this put out of date. To write again, press f in the overview."
+    @app.notice = "{@app.notice} {news}".trim()
+  }
 }

@@ -65,7 +65,8 @@ fn overview(edit app: App) {
   })
 
   if ui.is_pressed(:enter) { app.open_question() }
-  footer(edit app, "↑↓ choose  Enter mark  Backspace last answer  q quit")
+  if ui.is_pressed(:char('f')) { app.is_release_wanted = true }
+  footer(edit app, "↑↓ choose  Enter mark  f write feedback  Backspace last answer  q quit")
 }
 
 // Only the checks that are over are counted, so that those to come stay a surprise.
