@@ -25,7 +25,7 @@ pub fn show(edit app: App) {
   ui.column(height: :fill, padding: (1, 0), () => {
     match app.screen {
       :overview => overview(edit app)
-      :marking => marking(edit app)
+      :marking => ui.with_size((_, rows) => marking(edit app, rows))
       :comparing(_) => comparison(edit app)
     }
 
@@ -86,14 +86,15 @@ fn overview_cell(part: Question, column: Size) -> Text {
   }
 }
 
-fn marking(edit app: App) {
+fn marking(edit app: App, rows: Size) {
   answer_panel(app)
   if app.answer().status is :sent_back(faults) {
     carried = faults.map(fault => "“{fault}”").join(" and ")
     ui.text("This carried {carried} before the split. Tick what applies now.", style: warning)
   }
 
-  deductions_panel(edit app)
+  // A long rubric scrolls, so that it can't crowd out the answer.
+  deductions_panel(edit app, max_rows: max(rows / 3, 1))
 
   for id, key in deduction_keys.bytes.first_items(app.question().deductions.size) {
     if ui.is_pressed(:char(Char(key))) { app.toggle(id) }
@@ -143,7 +144,7 @@ fn answer_panel(app: App) {
   })
 }
 
-fn deductions_panel(edit app: App) {
+fn deductions_panel(edit app: App, max_rows: Size) {
   part = app.question()
   title = "Score {part.score_with(app.ticked)}/{part.maximum}"
   var selected = app.selected_deduction
@@ -154,7 +155,7 @@ fn deductions_panel(edit app: App) {
       count,
       selected,
       takes_focus: false,
-      height: :fixed(min(count, 10)),
+      height: :fixed(min(count, max_rows)),
       id => { deduction_row(part, id, app.ticked.has(id)) },
     )
   })

@@ -208,6 +208,13 @@ test "new deductions get capital letters after 9, and the arrows reach those aft
   expect desk.press(" AZ").contains("Score 2/5") and desk.app.ticked == Set.of([10, 35, 36])
 }
 
+test "a long rubric leaves room for the answer on a short screen" {
+  var desk = Desk.new(1)
+  _ = desk.press("\r{"nMore\r1\r\r".repeat(12)}")
+  desk.session.resize((80, 16))
+  expect desk.press("").contains("ice #0.")
+}
+
 // A model of the spec. It knows only what a teacher would: the screen, and the keys that she typed.
 
 type Small = Int where 0 <= it <= 4
@@ -312,6 +319,7 @@ test "any marking agrees with the model, shows no name and can be finished" (
 ) {
   set_time_limit(120s)
   var desk = Desk.new(model_class)
+  desk.session.resize((80, 30))
   var model: List<ModelQuestion> = [
     ModelQuestion { maximum: 5, costs: [5, 1, 2] },
     ModelQuestion { maximum: 3, costs: [3, 1] },
