@@ -12,3 +12,19 @@
 4. I never see a student's name while I mark.
 5. I can't tell a consistency check from a new answer, and a check never changes a mark unless I say so.
 6. A mark that I've confirmed is never lost without my being told, even if the power fails.
+
+## Other rules
+- Two students can't have the same name, ignoring case. Columns that the rubric doesn't name are reported and left out, and empty rows are skipped.
+- In the rubric, a line that starts with `#` is a note. A cost may be zero, or more than the maximum.
+- `load` never replaces an exam, and only one `mark` can have a folder open.
+- Each question's answers come in their own shuffled order, which stays the same between sittings. Those that were sent back come first, and those that were skipped come last.
+- Finishing a question stops at the overview.
+- A new blank answer starts with "No credit" ticked, and still has to be confirmed.
+- Ticks don't count until Enter. Leaving an answer with unconfirmed ticks is refused, but Ctrl-C drops them.
+- The first half of a split keeps the old key, and the second gets the next free one. A second look may choose either, both or neither. A split can't be undone.
+- Each question has a check for every 30 students, rounded up, and none in a class of one or two. Answers from the first third of the queue return in the second half, and blank ones never do.
+- A check is left out if its answer is unmarked when its turn comes. It agrees only if the deductions are the same, whatever the score.
+- If a save fails, the screen says so, it's tried again every two seconds, and `q` is refused. Leaving with unsaved marks exits with 1.
+- A paper that isn't fully marked has no sheet, and its row in totals.csv says "withheld" and has no scores.
+- The sheets and totals.csv belong to the program, which replaces or deletes them even if they were edited. It leaves other files in feedback/ alone.
+- The screen shows the first four rows of a prompt, and a sheet has all of it.
