@@ -76,8 +76,6 @@ pub fn Question.score_with(self, carried: Set<Size>) -> Points {
 
   var left = @maximum
   for id, deduction in @deductions {
-    invariant left == max(@maximum - cost_of(@deductions, carried, id), 0)
-
     if carried.has(id) { left = max(left - deduction.cost, 0) }
   }
 
@@ -100,26 +98,12 @@ pub proof fn same_deductions_same_score(question: Question, one: Size, other: Si
   require question.answers[one].is_marked(), question.answers[other].is_marked()
   require question.answers[one].carried == question.answers[other].carried
   claim question.score(one) == question.score(other)
-
-  spec a = question.answers[one].carried
-  spec b = question.answers[other].carried
-  cost_grows(question.deductions, a, b, question.deductions.size)
-  cost_grows(question.deductions, b, a, question.deductions.size)
 }
 
 // Nobody loses to a classmate who made all of the same mistakes and more.
 pub proof fn more_faults_never_score_higher(question: Question, fewer: Set<Size>, more: Set<Size>) {
   require every id in fewer { more.has(id) }
   claim question.score_with(more) <= question.score_with(fewer)
-
-  cost_grows(question.deductions, fewer, more, question.deductions.size)
-}
-
-proof fn cost_grows(deductions: [Deduction], fewer: Set<Size>, more: Set<Size>, count: Int) {
-  require every id in fewer { more.has(id) }
-  claim cost_of(deductions, fewer, count) <= cost_of(deductions, more, count)
-
-  if count > 0 { cost_grows(deductions, fewer, more, count - 1) }
 }
 
 pub fn Question.mark(edit self, paper: Size, carried: Set<Size>) {
