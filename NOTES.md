@@ -17,7 +17,7 @@
 - Two students can't have the same name, ignoring case. Columns that the rubric doesn't name are reported and left out, and empty rows are skipped.
 - In the rubric, a line that starts with `#` is a note. A cost may be zero, or more than the maximum.
 - `load` never replaces an exam, and only one `mark` can have a folder open.
-- Each question's answers come in their own shuffled order, which stays the same between sittings. Those that were sent back come first, and those that were skipped come last.
+- Each question's answers come in their own shuffled order, which stays the same between sittings. Those that were sent back come first, and any that were skipped come round again.
 - Finishing a question stops at the overview.
 - A new blank answer starts with "No credit" ticked, and still has to be confirmed.
 - Ticks don't count until Enter. Leaving an answer with unconfirmed ticks is refused, but Ctrl-C drops them.
