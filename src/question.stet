@@ -23,6 +23,11 @@ pub data Answer {
 
 pub fn Answer.is_marked(self) -> Bool { @status is :marked }
 
+// There's nothing to such an answer but its text.
+pub spec fn is_new(answer: Answer) -> Bool {
+  answer.status is :unseen and answer.carried.is_empty() and answer.check is none
+}
+
 pub type Question {
   pub readonly name: Text,
   pub readonly prompt: Text,
@@ -44,8 +49,9 @@ pub fn Question.new(
   deductions: [Deduction],
   texts: [Text],
 ) -> Question {
+  claim result.maximum == maximum and result.deductions == deductions
   claim result.answers.size == texts.size
-  claim every answer in result.answers { not answer.is_marked() }
+  claim every paper, answer in result.answers { is_new(answer) and answer.text == texts[paper] }
 
   Question { name, prompt, maximum, deductions, answers: texts.map(text => Answer { text }) }
 }
@@ -111,7 +117,7 @@ pub fn Question.mark(edit self, paper: Size, carried: Set<Size>) {
   require every id in carried { id < @deductions.size }
   claim identical(self, Question { ..old self, answers: @answers })
   claim @answers.size == (old @answers).size
-  claim @answers[paper].is_marked() and @answers[paper].carried == carried
+  claim identical(@answers[paper], Answer { ..(old @answers)[paper], carried, status: :marked })
   claim every other in 0..@answers.size {
     if other != paper { identical(@answers[other], (old @answers)[other]) }
   }
@@ -125,12 +131,21 @@ pub fn Question.record_check(edit self, paper: Size, carried: Set<Size>) {
   require paper < @answers.size
   claim identical(self, Question { ..old self, answers: @answers })
   claim @answers.size == (old @answers).size
-  claim every other, answer in @answers {
-    identical(answer, Answer { ..(old @answers)[other], check: answer.check })
+  claim identical(@answers[paper], Answer {
+    ..(old @answers)[paper],
+    check: verdict((old @answers)[paper].carried, carried),
+  })
+
+  claim every other in 0..@answers.size {
+    if other != paper { identical(@answers[other], (old @answers)[other]) }
   }
 
   edit answer = @answers[paper]
   answer.check = if carried == answer.carried { :agreed } else { :differed }
+}
+
+spec fn verdict(first: Set<Size>, second: Set<Size>) -> Check {
+  if every id: Size { first.has(id) == second.has(id) } { :agreed } else { :differed }
 }
 
 // How many answers carry this deduction.
@@ -193,9 +208,12 @@ pub fn Question.split(edit self, id: Size, first: Deduction, second: Deduction) 
 }
 
 spec fn is_sent_back_without(id: Size, before: Answer, after: Answer) -> Bool {
-  after.status is :sent_back(_) and after.text == before.text and every other: Size {
-    after.carried.has(other) == (other != id and before.carried.has(other))
-  }
+  after.status is :sent_back(_)
+    and after.text == before.text
+    and after.check == before.check
+    and every other: Size {
+      after.carried.has(other) == (other != id and before.carried.has(other))
+    }
 }
 
 fn Answer.send_back(edit self, id: Size, fault: Str) {
