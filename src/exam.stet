@@ -23,6 +23,8 @@ pub fn Exam.new(take students: List<Text>, take questions: List<Question>, seed:
     part.answers.size == students.size and part.deductions.size > 0
   }
 
+  claim result.students == old students and identical(result.questions, old questions)
+
   Exam { students, questions, seed }
 }
 
@@ -35,11 +37,39 @@ pub type Change =
   | split(id: Size, first: Deduction, second: Deduction)
   | add(Deduction)
 
+// The named question has had just that change, and the rest of the exam is as it was.
+pub spec fn is_applied(before: Exam, after: Exam, number: Size, change: Change) -> Bool {
+  after.students == before.students
+    and after.seed == before.seed
+    and after.questions.size == before.questions.size
+    and number < before.questions.size
+    and is_change(before.questions[number], after.questions[number], change)
+    and every other, part in before.questions {
+      if other != number { identical(after.questions[other], part) }
+    }
+}
+
+spec fn is_change(before: Question, after: Question, change: Change) -> Bool {
+  match change {
+    :mark(paper, carried) => question.is_mark(before, after, paper, carried)
+    :record_check(paper, carried) => question.is_check(before, after, paper, carried)
+    :reprice(id, cost) => question.is_reprice(before, after, id, cost)
+    :split(id, first, second) => question.is_split(before, after, id, first, second)
+    :add(deduction) => question.is_addition(before, after, deduction)
+  }
+}
+
 pub fn Exam.apply(edit self, number: Size, change: Change) {
   require number < @questions.size
-  claim @students == old @students and @questions.size == (old @questions).size
-  claim every other in 0..@questions.size {
-    if other != number { identical(@questions[other], (old @questions)[other]) }
+  claim is_applied(old self, self, number, change)
+
+  // No change rewrites what a student wrote, or passes off an answer as marked that wasn't.
+  claim every paper, before in (old @questions)[number].answers {
+    after = @questions[number].answers[paper]
+    after.text == before.text
+      and if after.is_marked() and not before.is_marked() {
+        change is :mark(marked, _) and marked == paper
+      }
   }
 
   edit part = @questions[number]

@@ -112,40 +112,57 @@ pub proof fn more_faults_never_score_higher(question: Question, fewer: Set<Size>
   claim question.score_with(more) <= question.score_with(fewer)
 }
 
+// What each change does is a relation between the question before it and after, so that
+// `Exam.apply` can claim the same.
+
+pub spec fn is_mark(before: Question, after: Question, paper: Size, carried: Set<Size>) -> Bool {
+  changes_one_answer(before, after, paper) and identical(after.answers[paper], Answer {
+    ..before.answers[paper],
+    carried,
+    status: :marked,
+  })
+}
+
+spec fn changes_one_answer(before: Question, after: Question, paper: Size) -> Bool {
+  keeps_heading(before, after)
+    and after.deductions == before.deductions
+    and paper < before.answers.size
+    and after.answers.size == before.answers.size
+    and every other, answer in before.answers {
+      if other != paper { identical(after.answers[other], answer) }
+    }
+}
+
+spec fn keeps_heading(before: Question, after: Question) -> Bool {
+  after.name == before.name and after.prompt == before.prompt and after.maximum == before.maximum
+}
+
 pub fn Question.mark(edit self, paper: Size, carried: Set<Size>) {
   require paper < @answers.size
   require every id in carried { id < @deductions.size }
-  claim identical(self, Question { ..old self, answers: @answers })
-  claim @answers.size == (old @answers).size
-  claim identical(@answers[paper], Answer { ..(old @answers)[paper], carried, status: :marked })
-  claim every other in 0..@answers.size {
-    if other != paper { identical(@answers[other], (old @answers)[other]) }
-  }
+  claim is_mark(old self, self, paper, carried)
 
   @answers[paper].carried = carried
   @answers[paper].status = :marked
 }
 
+pub spec fn is_check(before: Question, after: Question, paper: Size, carried: Set<Size>) -> Bool {
+  if not changes_one_answer(before, after, paper) { return false }
+  first = before.answers[paper]
+  is_same = every id: Size { first.carried.has(id) == carried.has(id) }
+  identical(after.answers[paper], Answer {
+    ..first,
+    check: if is_same { :agreed } else { :differed },
+  })
+}
+
 // Notes how a consistency check went. It changes no mark, even if the deductions differ.
 pub fn Question.record_check(edit self, paper: Size, carried: Set<Size>) {
   require paper < @answers.size
-  claim identical(self, Question { ..old self, answers: @answers })
-  claim @answers.size == (old @answers).size
-  claim identical(@answers[paper], Answer {
-    ..(old @answers)[paper],
-    check: verdict((old @answers)[paper].carried, carried),
-  })
-
-  claim every other in 0..@answers.size {
-    if other != paper { identical(@answers[other], (old @answers)[other]) }
-  }
+  claim is_check(old self, self, paper, carried)
 
   edit answer = @answers[paper]
   answer.check = if carried == answer.carried { :agreed } else { :differed }
-}
-
-spec fn verdict(first: Set<Size>, second: Set<Size>) -> Check {
-  if every id: Size { first.has(id) == second.has(id) } { :agreed } else { :differed }
 }
 
 // How many answers carry this deduction.
@@ -153,45 +170,69 @@ pub fn Question.carriers(self, id: Size) -> Size {
   @answers.count(answer => answer.carried.has(id))
 }
 
+pub spec fn is_reprice(before: Question, after: Question, id: Size, cost: Points) -> Bool {
+  keeps_heading(before, after)
+    and identical(after.answers, before.answers)
+    and after.deductions.size == before.deductions.size
+    and keeps_other_deductions(before, after, id)
+    and after.deductions[id] == Deduction { ..before.deductions[id], cost }
+}
+
+spec fn keeps_other_deductions(before: Question, after: Question, id: Size) -> Bool {
+  id < before.deductions.size <= after.deductions.size
+    and every other, deduction in before.deductions {
+      if other != id { after.deductions[other] == deduction }
+    }
+}
+
 // Every answer that carries the deduction is regraded by this, and stays marked.
 pub fn Question.reprice(edit self, id: Size, cost: Points) {
   require id < @deductions.size
-  claim identical(self, Question { ..old self, deductions: @deductions })
-  claim @deductions.size == (old @deductions).size
-  claim @deductions[id] == Deduction { ..(old @deductions)[id], cost }
-  claim every other in 0..@deductions.size {
-    if other != id { @deductions[other] == (old @deductions)[other] }
-  }
+  claim is_reprice(old self, self, id, cost)
 
   @deductions[id].cost = cost
 }
 
+pub spec fn is_addition(before: Question, after: Question, deduction: Deduction) -> Bool {
+  keeps_heading(before, after)
+    and identical(after.answers, before.answers)
+    and after.deductions == before.deductions + [deduction]
+}
+
 pub fn Question.add_deduction(edit self, deduction: Deduction) {
-  claim identical(self, Question { ..old self, deductions: @deductions })
-  claim @deductions == old @deductions + [deduction]
+  claim is_addition(old self, self, deduction)
 
   @deductions.push(deduction)
+}
+
+// Exactly the answers that carried it are sent back, and they keep their other deductions.
+pub spec fn is_split(
+  before: Question,
+  after: Question,
+  id: Size,
+  first: Deduction,
+  second: Deduction,
+) -> Bool {
+  keeps_heading(before, after)
+    and after.deductions.size == before.deductions.size + 1
+    and keeps_other_deductions(before, after, id)
+    and after.deductions[id] == first
+    and after.deductions.last() == second
+    and after.answers.size == before.answers.size
+    and every paper, answer in before.answers {
+      if answer.carried.has(id) {
+        is_sent_back_without(id, answer, after.answers[paper])
+      } else {
+        identical(after.answers[paper], answer)
+      }
+    }
 }
 
 // The first half takes the old deduction's place and the second goes last, so that no other
 // deduction changes its key.
 pub fn Question.split(edit self, id: Size, first: Deduction, second: Deduction) {
   require id < @deductions.size
-  claim identical(self, Question { ..old self, deductions: @deductions, answers: @answers })
-  claim @deductions.size == (old @deductions).size + 1 and @answers.size == (old @answers).size
-  claim @deductions[id] == first and @deductions.last() == second
-  claim every other in 0..(old @deductions).size {
-    if other != id { @deductions[other] == (old @deductions)[other] }
-  }
-
-  // Exactly the answers that carried it are sent back, and they keep their other deductions.
-  claim every paper, before in old @answers {
-    if before.carried.has(id) {
-      is_sent_back_without(id, before, @answers[paper])
-    } else {
-      identical(@answers[paper], before)
-    }
-  }
+  claim is_split(old self, self, id, first, second)
 
   // Nobody is charged for either half until the teacher has chosen it for them.
   claim every answer in @answers {
