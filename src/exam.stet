@@ -83,6 +83,17 @@ pub fn Exam.apply(edit self, number: Size, change: Change) {
   }
 }
 
+pub spec fn Exam.is_fully_marked(self, paper: Int) -> Bool {
+  every part in @questions {
+    part.answers.get(paper) is some(answer) and answer.status is :marked
+  }
+}
+
+// The papers that are fully marked, in the order of the class list.
+pub spec fn Exam.finished_papers(self) -> [Int] {
+  range_list(0, @students.size).filter(paper => @is_fully_marked(paper))
+}
+
 fn Exam.is_finished(self, paper: Size) -> Bool {
   require paper < @students.size
 
@@ -90,6 +101,11 @@ fn Exam.is_finished(self, paper: Size) -> Bool {
 }
 
 pub fn Exam.finished_count(self) -> Size {
+  claim result == @finished_papers().size
+
+  // The teacher is told that all of them are done only when no answer is waiting.
+  claim (result == @students.size) == every paper in 0..@students.size { @is_fully_marked(paper) }
+
   var count = 0
   for paper in 0..@students.size {
     if @is_finished(paper) { count += 1 }
@@ -104,20 +120,23 @@ pub data Grade { scores: List<Points>, total: i128 }
 // `grade` is none while it's withheld.
 pub data Outcome { student: Text, grade: Grade? }
 
+// A grade is released when every part of the paper is marked, and never before.
+pub spec fn Exam.has_outcome(self, paper: Int, outcome: Outcome) -> Bool {
+  0 <= paper < @students.size
+    and outcome.student == @students[paper]
+    and (outcome.grade is not none) == @is_fully_marked(paper)
+    and if outcome.grade is some(grade) {
+      grade.total == grade.scores.sum()
+        and grade.scores.size == @questions.size
+        and every number, part in @questions {
+          grade.scores[number] == part.deserved(part.answers[paper].carried)
+        }
+    }
+}
+
 pub fn Exam.outcome(self, paper: Size) -> Outcome {
   require paper < @students.size
-  claim result.student == @students[paper]
-
-  // A grade is released when every part of the paper is marked, and never before.
-  claim (result.grade is not none)
-    == every part in @questions { part.answers[paper].status is :marked }
-  claim if result.grade is some(grade) {
-    grade.total == grade.scores.sum()
-      and grade.scores.size == @questions.size
-      and every number, part in @questions {
-        grade.scores[number] == part.deserved(part.answers[paper].carried)
-      }
-  }
+  claim @has_outcome(paper, result)
 
   Outcome { student: @students[paper], grade: @grade(paper) }
 }

@@ -10,15 +10,22 @@ const max_slug_bytes = 100
 pub data File { name: Text, text: Text }
 
 pub fn files(exam: Exam) -> List<File> {
-  outcomes = List.filled_by(exam.paper_count(), paper => exam.outcome(paper))
+  // There's a sheet for each paper that's fully marked, then the table, and nothing else.
+  claim result.size == exam.finished_papers().size + 1
+  claim every at, paper in exam.finished_papers() { sheet(exam, paper) == result[at] }
+  claim result.last() == File { name: "totals.csv", text: totals(exam) }
+
   var released = List<File>()
-  for paper, outcome in outcomes {
-    grade = outcome.grade else continue
-    text = sheet(exam, paper, outcome.student, grade)
-    released.push(File { name: sheet_name(paper, outcome.student), text })
+  for paper in 0..exam.paper_count() {
+    spec done = range_list(0, paper).filter(each => exam.is_fully_marked(each))
+
+    invariant released.size == done.size
+    invariant every at, earlier in done { sheet(exam, earlier) == released[at] }
+
+    if sheet(exam, paper) is some(file) { released.push(file) }
   }
 
-  released.push(File { name: "totals.csv", text: totals(exam, outcomes) })
+  released.push(File { name: "totals.csv", text: totals(exam) })
   released
 }
 
@@ -33,14 +40,31 @@ fn sheet_name(paper: Size, student: Str) -> Text {
   "{(paper + 1).zero_pad(2)}-{slug}.txt"
 }
 
-fn sheet(exam: Exam, paper: Size, student: Str, grade: Grade) -> Text {
+// Returns none while the paper's grade is withheld.
+fn sheet(exam: Exam, paper: Size) -> File? {
+  require paper < exam.paper_count()
+  claim (result is not none) == exam.is_fully_marked(paper)
+
+  // It's named after that paper's student, and opens with their name and their total.
+  claim if result is some(file) {
+    own = exam.outcome(paper)
+    file.name == sheet_name(paper, own.student)
+      and own.grade is some(grade)
+      and file.text.starts_with("{printable(own.student)}\nTotal: {grade.total}/")
+  }
+
+  outcome = exam.outcome(paper)
+  grade = try outcome.grade
   var maximum: i128 = 0, parts = ""
   for number, part in exam.questions {
     maximum += part.maximum
     parts.add("\n{question_feedback(part, paper, grade.scores[number])}")
   }
 
-  printable("{student}\nTotal: {grade.total}/{maximum}\n{parts}")
+  File {
+    name: sheet_name(paper, outcome.student),
+    text: "{printable(outcome.student)}\nTotal: {grade.total}/{maximum}\n{printable(parts)}",
+  }
 }
 
 fn question_feedback(part: Question, paper: Size, score: Points) -> Text {
@@ -73,27 +97,47 @@ fn printable(text: Str) -> Text {
   safe
 }
 
-// A paper that's withheld shows none of its scores, since they could be added up by mistake.
-fn totals(exam: Exam, outcomes: [Outcome]) -> Text {
+fn totals(exam: Exam) -> Text {
   var table = csv.Writer.for_people(',', [:words])
-  table.write_cell("student")
-  for part in exam.questions { table.write_cell(part.name) }
-  table.write_cell("total")
-  table.end_row()
-
-  for outcome in outcomes {
-    table.write_cell(outcome.student)
-    if outcome.grade is some(grade) {
-      for score in grade.scores { table.write_cell("{score}") }
-      table.write_cell("{grade.total}")
-    } else {
-      for _ in exam.questions { table.write_cell("") }
-      table.write_cell("withheld")
-    }
-
-    table.end_row()
-  }
+  for cells in totals_rows(exam) { table.write_row(cells) }
 
   // Excel needs this mark to read accented names.
   "\u{feff}{table.take_text()}"
+}
+
+fn totals_rows(exam: Exam) -> List<List<Text>> {
+  claim result.size == exam.paper_count() + 1
+  claim every paper in 0..exam.paper_count() {
+    is_row_of(exam.outcome(paper), exam.questions.size, result[paper + 1])
+  }
+
+  var rows: List<List<Text>> = [row("student", exam.questions.map(part => part.name), "total")]
+  for paper in 0..exam.paper_count() {
+    outcome = exam.outcome(paper)
+    rows.push(match outcome.grade {
+      some(grade) => row(outcome.student, grade.scores.map(score => "{score}"), "{grade.total}")
+      none => row(outcome.student, List.filled(exam.questions.size, Text()), "withheld")
+    })
+  }
+
+  rows
+}
+
+// A paper that's withheld shows none of its scores, since they could be added up by mistake.
+spec fn is_row_of(outcome: Outcome, question_count: Size, cells: [Text]) -> Bool {
+  if cells.size != question_count + 2 or cells[0] != outcome.student { return false }
+  total = cells[question_count + 1]
+  match outcome.grade {
+    some(grade) => total == "{grade.total}"
+      and every number, score in grade.scores { cells.get(number + 1) == "{score}" }
+    none => total == "withheld"
+      and every number in 0..question_count { cells[number + 1].is_empty() }
+  }
+}
+
+fn row(first: Str, middle: [Text], last: Str) -> List<Text> {
+  var cells: List<Text> = [first]
+  cells.extend(middle)
+  cells.push(last)
+  cells
 }
