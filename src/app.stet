@@ -34,6 +34,14 @@ pub type App {
   pub save_error: Text? = none,
 }
 
+// The exam never changes without a new revision, which is what gets it saved. Only a save may take
+// down the warning that one has failed.
+pub spec fn App.follows(self, earlier: App) -> Bool {
+  @revision >= earlier.revision
+    and @save_error == earlier.save_error
+    and if @revision == earlier.revision { identical(@exam, earlier.exam) }
+}
+
 pub fn App.new(take exam: Exam) -> App {
   queues = List.filled_by(exam.questions.size, number => {
     Queue.new(exam.questions[number], exam.seed, number)

@@ -24,6 +24,9 @@ pub fn lock(folder: Path) -> io.Lock { io.lock("{folder}/", 0s) }
 // Those are removed first, so that even a crash leaves none that disagrees with the saved marks.
 pub fn save(folder: Path, was: Exam, now: Exam) -> Size {
   claim before io.save(_, _) { withdraw returned _ }
+  claim if succeeds {
+    any io.save(_, contents) returned _ { contents == json.encode(now).bytes }
+  }
 
   withdrawn = withdraw(feedback_folder(folder), was, now)
   io.save(marks_file(folder), json.encode(now))
@@ -44,6 +47,12 @@ fn withdraw(sheets: Path, was: Exam, now: Exam) -> Size {
 
 // Pass only the exam that's saved.
 pub fn release(folder: Path, exam: Exam) {
+  claim before io.save(_, contents) {
+    any file in feedback.files(exam) { contents == file.text.bytes }
+  }
+
+  claim never uses files except [io.make_folders, io.save]
+
   sheets = feedback_folder(folder)
   io.make_folders(sheets)
   for file in feedback.files(exam) { io.save("{sheets}/{file.name}", file.text) }

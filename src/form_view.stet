@@ -5,6 +5,8 @@ import ./app { App }
 import ./form { Fields }
 
 pub fn show(edit app: App) {
+  claim app.follows(old app)
+
   var form = app.form else return
   part = app.question()
   title = match form {

@@ -14,12 +14,25 @@ pub type Sitting {
   saved_revision: Int = 0,
   tried_revision: Int = 0,
 }
+  claim @saved_revision <= @tried_revision <= @app.revision
+  // Whenever it thinks that there's nothing to save, there isn't.
+  claim if @saved_revision == @app.revision { identical(@saved, @app.exam) }
 
-pub fn Sitting.new(take exam: Exam) -> Sitting { Sitting { app: App.new(exam), saved: exam } }
+spec fn Sitting.is_saved_or_warning(self) -> Bool {
+  @saved_revision == @app.revision or @app.save_error is not none
+}
+
+pub fn Sitting.new(take exam: Exam) -> Sitting {
+  claim identical(result.saved, old exam) and result.is_saved_or_warning()
+
+  Sitting { app: App.new(exam), saved: exam }
+}
 
 // A change is saved before the next frame is drawn, so the screen never moves on from a mark that
 // isn't on the disk without saying so.
 pub fn Sitting.show(edit self, place: Path) {
+  claim if (old self).is_saved_or_warning() { @is_saved_or_warning() }
+
   view.show(edit @app)
 
   is_retry_due = @saved_revision != @app.revision and ui.every("retry", retry_interval)
@@ -34,6 +47,11 @@ pub fn Sitting.show(edit self, place: Path) {
 
 // Returns what to tell the teacher.
 fn Sitting.release(edit self, place: Path) -> Text {
+  // What's released is the marks as they stand, and only once they've been saved.
+  claim before folder.release(_, exam) {
+    identical(exam, old @app.exam) and Sitting.save returned _
+  }
+
   @save(place)
   finished = @saved.finished_count()
   if finished == 0 {
@@ -47,6 +65,11 @@ fn Sitting.release(edit self, place: Path) -> Text {
 }
 
 pub fn Sitting.save(edit self, place: Path) {
+  claim identical(@app.exam, old @app.exam)
+  claim identical(@saved, if succeeds { @app.exam } else { old @saved })
+  claim identical(@saved, old @saved)
+    or any folder.save(_, _, now) returned _ { identical(now, @saved) }
+
   if @saved_revision == @app.revision { return }
 
   @tried_revision = @app.revision

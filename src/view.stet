@@ -16,6 +16,8 @@ const deduction_keys = "0123456789ABCDEFGHIJKLMNOPQRSTUVWXYZ"
 
 // This runs again after every key or timer, so change the state only inside a handler.
 pub fn show(edit app: App) {
+  claim app.follows(old app)
+
   // A notice lasts until the next key.
   ui.intercept_keys(_ => {
     app.notice.clear()
@@ -50,6 +52,8 @@ const overview_columns = [
 ]
 
 fn overview(edit app: App) {
+  claim app.follows(old app)
+
   ui.label("Mark by the Rubric", style: bold)
   ui.label("{app.exam.finished_count()} of {app.exam.paper_count()} papers are fully marked.")
   ui.panel("Questions", height: :fill, padding: (1, 0), () => {
@@ -87,6 +91,8 @@ fn overview_cell(part: Question, column: Size) -> Text {
 }
 
 fn marking(edit app: App, rows: Size) {
+  claim app.follows(old app)
+
   answer_panel(app)
   if app.answer().status is :sent_back(faults) {
     carried = faults.map(fault => "“{fault}”").join(" and ")
@@ -186,6 +192,8 @@ fn deduction_row(part: Question, id: Size, is_ticked: Bool) {
 
 // The choice takes letters, so that a digit or an Enter typed ahead can't make it.
 fn comparison(edit app: App) {
+  claim app.follows(old app)
+
   answer_panel(app)
   ui.text("You've marked this answer before, with different deductions.", style: warning)
   ui.row(() => {
