@@ -64,6 +64,13 @@ fn App.paper(self) -> Size {
 // The answer on the screen. A check is passed off as a new answer here, so the view has nothing to
 // give it away by.
 pub fn App.answer(self) -> Answer {
+  claim result.text == @question().answers[@paper()].text
+  claim if @screen is :marking and @due_check() is not none {
+    question.is_new(result)
+  } else if @screen is not :overview {
+    identical(result, @question().answers[@paper()])
+  }
+
   answer = @question().answers[@paper()]
   if @screen is not :comparing(_) and @due_check() is not none {
     Answer { text: answer.text }
@@ -94,9 +101,26 @@ pub fn App.open_question(edit self) { @go_to(@queues[@number].next(@question(), 
 pub fn App.close_question(edit self) { @screen = :overview }
 
 fn App.go_to(edit self, position: Size) {
+  claim @screen is :marking and @position == position and identical(@exam, old @exam)
+
+  // An answer comes back with its own deductions ticked, and a check with none of them.
+  claim @shows_opening_ticks()
+
   @screen = :marking
   @position = position
   @drop_ticks()
+}
+
+spec fn App.shows_opening_ticks(self) -> Bool {
+  stored = @question().answers[@paper()]
+  is_new = @due_check() is not none or stored.status is :unseen
+  if is_new and stored.text.is_empty() {
+    @ticked == Set.of([0])
+  } else if @due_check() is not none {
+    @ticked.is_empty()
+  } else {
+    @ticked == stored.carried
+  }
 }
 
 // Returns false, and says why, if leaving this answer would lose something.
@@ -145,6 +169,13 @@ pub fn App.toggle(edit self, id: Size) {
 }
 
 pub fn App.confirm(edit self) {
+  // Enter gives the ticks to the answer on the screen, but at a check it only records a verdict.
+  claim if old @due_check() is not none {
+    exam.is_applied(old @exam, @exam, old @number, :record_check(old @paper(), old @ticked))
+  } else {
+    exam.is_applied(old @exam, @exam, old @number, :mark(old @paper(), old @ticked))
+  }
+
   paper = @paper()
   @trail.push(Place { number: @number, position: @position_of(paper) })
   if @due_check() is not none { return @confirm_check(paper) }
@@ -163,9 +194,17 @@ fn App.confirm_check(edit self, paper: Size) {
   }
 }
 
-pub fn App.keep_first_mark(edit self) { @go_to(@position) }
+pub fn App.keep_first_mark(edit self) {
+  claim identical(@exam, old @exam)
+
+  @go_to(@position)
+}
 
 pub fn App.use_second_mark(edit self) {
+  claim if old @screen is :comparing(paper) {
+    exam.is_applied(old @exam, @exam, old @number, :mark(paper, old @ticked))
+  }
+
   @apply(:mark(@paper(), @ticked))
   @go_to(@position)
 }
@@ -197,6 +236,10 @@ fn App.open_form(edit self, take typed: Form) {
 }
 
 pub fn App.submit_form(edit self) {
+  claim if old @form is some(filled) and filled.change() returns wanted {
+    exam.is_applied(old @exam, @exam, old @number, wanted)
+  }
+
   typed = @form else return
   change = typed.change() catch e {
     @form_problem = e.message

@@ -40,6 +40,13 @@ fn plan_checks(part: Question, order: [Size], edit rng: random.Rng) -> Map<Size,
 pub fn Queue.check_at(self, part: Question, position: Size) -> Size? {
   require position < @order.size, @order.size == part.answers.size
 
+  // A check has a mark to compare with, comes once, and only stands where a new answer would.
+  claim if result is some(checked) {
+    part.answers[checked].is_marked()
+      and part.answers[checked].check is none
+      and part.answers[@order[position]].status is :unseen
+  }
+
   paper = try @checks.get(position)
   earlier = part.answers[paper]
   is_due = earlier.is_marked()
