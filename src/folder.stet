@@ -38,7 +38,9 @@ fn withdraw(sheets: Path, was: Exam, now: Exam) -> Size {
   present = Set.of(names)
   current = Set.of(feedback.files(now))
   stale = feedback.files(was).filter(file => present.has(file.name) and not current.has(file))
-  for file in stale { io.remove("{sheets}/{file.name}", durable: false) }
+  for file in stale {
+    io.remove("{sheets}/{file.name}", durable: false) catch e { fail without_name(e, sheets) }
+  }
 
   // This is needed even if nothing is left to remove, since an earlier try may have failed here.
   io.sync(sheets)
@@ -55,5 +57,12 @@ pub fn release(folder: Path, exam: Exam) {
 
   sheets = feedback_folder(folder)
   io.make_folders(sheets)
-  for file in feedback.files(exam) { io.save("{sheets}/{file.name}", file.text) }
+  for file in feedback.files(exam) {
+    io.save("{sheets}/{file.name}", file.text) catch e { fail without_name(e, sheets) }
+  }
+}
+
+// A failure is shown on the screen, and a sheet's file is named after its student.
+fn without_name(failure: io.Error, sheets: Path) -> io.Error {
+  io.Error { path: "a file in {sheets.display()}", reason: failure.reason }
 }

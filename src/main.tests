@@ -2,7 +2,7 @@
 import extra/tui
 import server/scenarios {
   CommandResult, HostProcess, becomes_true, read_file, run_command, power_loss, set_disk_fault,
-  wait, start_command, write_file,
+  remove_file, wait, start_command, write_file,
 }
 
 const load_command = "load exam answers.csv rubric.txt"
@@ -232,5 +232,22 @@ test "whatever fails during a split, no total is left out for an unmarked paper"
     if not screen(resume()).contains("2 of 2 papers") {
       expect released_totals() == ["Total: 5/5"] and read_file("exam/feedback/totals.csv") is none
     }
+  })
+}
+
+test "a sheet that can't be removed or written doesn't give away whose it is" with scenarios {
+  with_files(() => {
+    process = mark_and_release()
+
+    // A folder with a file in it can be neither removed nor replaced.
+    for name in ["01-ann", "02-bo"] {
+      remove_file("exam/feedback/{name}.txt")
+      write_file("exam/feedback/{name}.txt/in-the-way", "")
+    }
+
+    (keys, warning) = each(("1\r", "NOT SAVED, still trying"), ("\rf", "Can't write the feedback"))
+    press(process, keys, warning)
+    expect screen(process).contains("{warning}: a file in exam/feedback: ")
+    expect not screen(process).contains("-ann") and not screen(process).contains("-bo")
   })
 }
