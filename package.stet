@@ -6,4 +6,7 @@ limits src/main.stet
   may edit $1
   // Names and totals go into the feedback, and never onto the screen.
   only src/feedback may use src/exam.Exam.outcome
-  only src/folder may use src/feedback.files
+  only src/folder may use src/feedback.stet, src/exam.Exam.encode
+  only src/main, src/sitting may use src/folder.stet
+  // The view can't work out where the consistency checks are.
+  only src/app may use src/queue.stet

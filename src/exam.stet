@@ -1,5 +1,5 @@
-// The whole exam. This is the only place that holds the students' names, and `outcome` is the only
-// way to learn a name or a total.
+// The whole exam. This is the only place that holds the students' names, and only `outcome` and
+// `encode` give them out. package.stet limits who may call those.
 import json { Json }
 import ./question { Deduction, Points, Question }
 
@@ -15,7 +15,12 @@ pub type Exam {
   claim @students.size > 0 and @questions.size > 0
   claim every part in @questions { part.deductions.size > 0 }
 
-pub Exam is Json { is_saved = true }
+// This isn't `pub`, or any module could read the names by encoding an exam.
+Exam is Json { is_saved = true }
+
+pub fn Exam.encode(self) -> Text { json.encode(self) }
+
+pub fn Exam.decode(saved: [u8]) -> Exam { json.decode_saved<Exam>(saved) }
 
 pub fn Exam.new(take students: List<Text>, take questions: List<Question>, seed: u32) -> Exam {
   require students.size > 0 and questions.size > 0
@@ -112,6 +117,31 @@ pub fn Exam.finished_count(self) -> Size {
   }
 
   count
+}
+
+// All that the interface can learn from an exam is the same whatever the names are, and stays so
+// through any change. Nothing calls this.
+pub fn names_make_no_difference(
+  take one: Exam,
+  take names: List<Text>,
+  number: Size,
+  change: Change,
+) -> ProofOnly<Bool> {
+  require names.size == one.students.size, number < one.questions.size
+  claim result
+
+  var other = Exam { ..one, students: names }
+  spec was_alike = look_alike(one, other)
+  one.apply(number, change)
+  other.apply(number, change)
+  proof_only(was_alike and look_alike(one, other))
+}
+
+spec fn look_alike(one: Exam, other: Exam) -> Bool {
+  identical(one.questions, other.questions)
+    and one.seed == other.seed
+    and one.paper_count() == other.paper_count()
+    and one.finished_count() == other.finished_count()
 }
 
 // `scores` has one for each question.

@@ -1,7 +1,6 @@
 // The folder that an exam is marked in. One file there holds the answers, the rubric and the marks,
 // so that a crash can't leave them out of step.
 import io
-import json
 import ./exam { Exam }
 import ./feedback
 
@@ -12,10 +11,10 @@ fn feedback_folder(folder: Path) -> Path { "{folder}/feedback" }
 // Fails with `exists` if the folder already holds an exam.
 pub fn create(folder: Path, exam: Exam) {
   io.make_folders(folder)
-  io.save_new(marks_file(folder), json.encode(exam))
+  io.save_new(marks_file(folder), exam.encode())
 }
 
-pub fn read_exam(folder: Path) -> Exam { json.decode_saved<Exam>(io.read(marks_file(folder))) }
+pub fn read_exam(folder: Path) -> Exam { Exam.decode(io.read(marks_file(folder))) }
 
 // Two sittings would overwrite each other's marks, so the second fails with `busy`.
 pub fn lock(folder: Path) -> io.Lock { io.lock("{folder}/", 0s) }
@@ -25,11 +24,11 @@ pub fn lock(folder: Path) -> io.Lock { io.lock("{folder}/", 0s) }
 pub fn save(folder: Path, was: Exam, now: Exam) -> Size {
   claim before io.save(_, _) { withdraw returned _ }
   claim if succeeds {
-    any io.save(_, contents) returned _ { contents == json.encode(now).bytes }
+    any io.save(_, contents) returned _ { contents == now.encode().bytes }
   }
 
   withdrawn = withdraw(feedback_folder(folder), was, now)
-  io.save(marks_file(folder), json.encode(now))
+  io.save(marks_file(folder), now.encode())
   withdrawn
 }
 

@@ -2,6 +2,7 @@
 import extra/term_ui as ui
 import extra/tui { Style }
 import ./app { App }
+import ./exam { Exam }
 import ./form_view
 import ./question { Question }
 
@@ -17,6 +18,9 @@ const deduction_keys = "0123456789ABCDEFGHIJKLMNOPQRSTUVWXYZ"
 // This runs again after every key or timer, so change the state only inside a handler.
 pub fn show(edit app: App) {
   claim app.follows(old app)
+  claim never uses Exam.outcome
+  claim never uses Exam.encode
+  claim never uses files
 
   // A notice lasts until the next key.
   ui.intercept_keys(_ => {
