@@ -1,4 +1,5 @@
 // These tests run a sitting on a fake disk, with a Session in place of a terminal.
+import csv
 import io
 import system { FakeDisk }
 import extra/tui
@@ -102,4 +103,361 @@ test "every frame is the same whatever the names are, even when the disk fails" 
   exam = sample(7)
   renamed = Exam.new(names, exam.questions, exam.seed)
   expect frames_seen(renamed, trouble, choices) == frames_seen(exam, trouble, choices)
+}
+
+// A model of the spec. It learns from the screen only which answer has come up, and whether it's
+// called new. It works out the ticks, the marks and the files from the keys that were typed.
+
+data Fault { name: Text, cost: Int, comment: Text = "" }
+type Stage = new | second_look | marked
+
+data ModelAnswer {
+  text: Text,
+  carried: Set<Size> = Set(),
+  stage: Stage = :new,
+  has_agreed: Bool? = none,
+}
+
+data ModelQuestion {
+  name: Text,
+  prompt: Text,
+  maximum: Int,
+  faults: List<Fault>,
+  answers: List<ModelAnswer>,
+}
+
+data OnScreen { number: Size, paper: Size, is_check: Bool }
+
+data Model {
+  questions: List<ModelQuestion>,
+  // This is none in the overview.
+  shown: OnScreen? = none,
+  ticks: Set<Size> = Set(),
+  files: Map<Text, Text> = Map(),
+}
+
+fn Model.new() -> Model {
+  ice = ModelQuestion {
+    name: "Q1",
+    prompt: "Why does ice float?",
+    maximum: 5,
+    faults: [
+      Fault { name: "No credit", cost: 5 },
+      Fault { name: "Vague", cost: 1, comment: "Be exact." },
+      Fault { name: "No density", cost: 2, comment: "Mention density." },
+    ],
+    answers: ["ice #0.", "ice #1.", "ice #2.", ""].map(text => ModelAnswer { text }),
+  }
+
+  speed = ModelQuestion {
+    name: "Q2",
+    prompt: "How fast?",
+    maximum: 3,
+    faults: [Fault { name: "No credit", cost: 3 }, Fault { name: "Units", cost: 1 }],
+    answers: ["speed #0.", "", "speed #2.", "speed #3."].map(text => ModelAnswer { text }),
+  }
+
+  Model { questions: [ice, speed] }
+}
+
+fn ModelQuestion.score(self, carried: Set<Size>) -> Int {
+  max(@maximum - carried.keys().sum(id => @faults[id].cost), 0)
+}
+
+// Returns none unless the whole paper is marked.
+fn Model.scores(self, paper: Size) -> List<Int>? {
+  if @questions.any(part => part.answers[paper].stage is not :marked) { return none }
+  @questions.map(part => part.score(part.answers[paper].carried))
+}
+
+fn ModelQuestion.feedback(self, paper: Size) -> Text {
+  answer = @answers[paper]
+  var text = "\n{@name}: {@score(answer.carried)}/{@maximum}\n{@prompt}\n"
+  text += if answer.text.is_empty() { "  (blank)\n" } else { "  > {answer.text}\n" }
+  faults = answer.carried.keys().sorted().map(id => @faults[id])
+  for fault in faults {
+    text += "  -{fault.cost} {fault.name}\n"
+    if not fault.comment.is_empty() { text += "     {fault.comment}\n" }
+  }
+
+  if faults.sum(fault => fault.cost) > @maximum {
+    text += "  A question never scores below zero.\n"
+  }
+
+  text
+}
+
+// What would be right to release now.
+fn Model.feedback(self) -> Map<Text, Text> {
+  var files = Map<Text, Text>(), table = "student,Q1,Q2,total"
+  for paper in 0..class_size {
+    if @scores(paper) is some(scores) {
+      parts = @questions.map(part => part.feedback(paper)).join("")
+      files["0{paper + 1}-pupil{paper}.txt"] = "Pupil{paper}\nTotal: {scores.sum()}/8\n{parts}"
+      table += "\nPupil{paper},{scores[0]},{scores[1]},{scores.sum()}"
+    } else {
+      table += "\nPupil{paper},,,withheld"
+    }
+  }
+
+  files["totals.csv"] = table
+  files
+}
+
+fn Model.finished_count(self) -> Int { @feedback().size - 1 }
+
+fn Model.find_answer(self, screen: Str) -> OnScreen? {
+  if screen.contains("papers are fully marked") { return none }
+  number = @questions.find_where(part => screen.contains(part.prompt)) else panic("{screen}")
+  answers = @questions[number].answers
+  paper = answers.find_where(answer => {
+    screen.contains(if answer.text.is_empty() { "(blank)" } else { answer.text })
+  }) else panic("{screen}")
+
+  // An answer that's called new although it has a mark is a check.
+  OnScreen { number, paper, is_check: screen.contains("(new)") and answers[paper].stage is :marked }
+}
+
+fn Model.opening_ticks(self) -> Set<Size> {
+  shown = @shown else return Set()
+  answer = @questions[shown.number].answers[shown.paper]
+  if shown.is_check { return Set() }
+  if answer.stage is :new and answer.text.is_empty() { Set.of([0]) } else { answer.carried }
+}
+
+// Follows the program to whatever it has moved on to.
+fn Model.arrive(edit self, frame: tui.Frame) {
+  @shown = @find_answer(frame.text())
+  @ticks = @opening_ticks()
+}
+
+fn Model.toggle(edit self, id: Size) {
+  shown = @shown else return
+  if id >= @questions[shown.number].faults.size { return }
+  if not @ticks.add(id) { _ = @ticks.swap_remove(id) }
+}
+
+type Small = Int where 0 <= it <= 4
+
+table Move | key: Str {
+  left     | "\x1b[D"
+  right    | "\x1b[C"
+  back     | "\x7f"
+}
+
+type Step =
+  | tick(Small)
+  | tick_by_arrows(Small)
+  | confirm
+  | tick_and_confirm(Small, uses_second: Bool)
+  | move(Move)
+  | escape
+  | reprice(id: Small, cost: Small)
+  | split(id: Small, first: Small, second: Small)
+  | add(cost: Small)
+  | release
+  | restart(Small)
+
+// With more deductions than this, the list scrolls and the digits run out.
+const max_faults = 10
+
+fn confirm(edit desk: Desk, edit model: Model, uses_second: Bool) {
+  var frame = desk.press("\r")
+  shown = model.shown else return model.arrive(frame)
+  edit answer = model.questions[shown.number].answers[shown.paper]
+  differs = shown.is_check and answer.carried != model.ticks
+  expect frame.text().contains("with different deductions") == differs
+  expect not frame.text().contains("Pupil")
+  if differs {
+    frame = desk.press(if uses_second { "u" } else { "k" })
+  }
+
+  if shown.is_check { answer.has_agreed = not differs }
+  if not shown.is_check or uses_second { answer.carried = model.ticks }
+  answer.stage = :marked
+  model.arrive(frame)
+  if shown.is_check { return }
+
+  // The question goes on until it's finished, and second looks come first.
+  stages = model.questions[shown.number].answers.map(other => other.stage)
+  expect (model.shown is none) == stages.all(stage => stage is :marked)
+  expect frame.text().contains("(second look)") == stages.has(:second_look)
+  expect not frame.text().contains("(marked)")
+}
+
+fn split(edit desk: Desk, edit model: Model, choice: Size, first: Int, second: Int) {
+  shown = model.shown else return
+  edit part = model.questions[shown.number]
+  count = part.faults.size
+  if count == max_faults { return }
+  id = choice % count
+  frame = desk.press("{id}{id}s\x15One {count}\r{first}\r\rOther {count}\r{second}\rSee {count}.\r")
+  part.faults[id] = Fault { ..part.faults[id], name: "One {count}", cost: first }
+  part.faults.push(Fault { name: "Other {count}", cost: second, comment: "See {count}." })
+  for edit answer in part.answers {
+    if answer.carried.has(id) { answer.stage = :second_look }
+    _ = answer.carried.swap_remove(id)
+  }
+
+  _ = model.ticks.swap_remove(id)
+  if shown.is_check and part.answers[shown.paper].stage is :second_look {
+    model.arrive(frame)
+    expect model.shown == OnScreen { ..shown, is_check: false }
+  }
+}
+
+fn take_step(edit desk: Desk, edit model: Model, step: Step) {
+  has_unconfirmed_ticks = model.ticks != model.opening_ticks()
+  match step {
+    :tick(id) => {
+      _ = desk.press("{id}")
+      model.toggle(id)
+    }
+    // Ticking a deduction twice chooses it.
+    :tick_by_arrows(rows) => if model.shown is some(shown) {
+      _ = desk.press("00{"\x1b[B".repeat(rows)} ")
+      model.toggle(min(rows, model.questions[shown.number].faults.size - 1))
+    }
+    :confirm => confirm(edit desk, edit model, uses_second: false)
+    :tick_and_confirm(id, uses_second) => {
+      take_step(edit desk, edit model, :tick(id))
+      confirm(edit desk, edit model, uses_second)
+    }
+    :move(to) => {
+      frame = desk.press(to.key)
+      if not has_unconfirmed_ticks { model.arrive(frame) }
+    }
+    :escape => {
+      _ = desk.press("\x1b")
+      if not has_unconfirmed_ticks { model.shown = none }
+      model.ticks = model.opening_ticks()
+    }
+    :reprice(choice, cost) => if model.shown is some(shown) {
+      edit faults = model.questions[shown.number].faults
+      id = choice % faults.size
+      _ = desk.press("{id}{id}r{cost}\r")
+      faults[id].cost = cost
+    }
+    :split(choice, first, second) => split(edit desk, edit model, choice, first, second)
+    :add(cost) => if model.shown is some(shown) {
+      edit faults = model.questions[shown.number].faults
+      if faults.size == max_faults { return }
+      fault = Fault { name: "Extra {faults.size}", cost, comment: "Mind {faults.size}." }
+      _ = desk.press("n{fault.name}\r{cost}\r{fault.comment}\r")
+      faults.push(fault)
+    }
+    :release => {
+      finished = model.finished_count()
+      screen = desk.press("\x1b\x1bf").text()
+      (model.shown, model.ticks) = (none, Set())
+      if finished > 0 {
+        expect screen.contains("Wrote {finished} sheet")
+        expect screen.contains("Withheld: {class_size - finished}.")
+        model.files = model.feedback()
+      }
+    }
+    // The power fails, and some or all of what wasn't synced is lost.
+    :restart(losses) => {
+      Disk.restart(losses)
+      desk = Desk.resume()
+      (model.shown, model.ticks) = (none, Set())
+    }
+  }
+
+  // A written file lasts for just as long as it's right.
+  right = model.feedback()
+  model.files.retain((name, text) => right.get(name) == text)
+
+  expect_screen(desk.press("").text(), model)
+  expect_folder(model)
+}
+
+fn expect_screen(screen: Str, model: Model) {
+  expect not screen.lower_ascii().contains("pupil")
+  expect model.find_answer(screen) == model.shown
+  shown = model.shown else {
+    expect screen.contains("{model.finished_count()} of {class_size} papers are fully marked")
+    return
+  }
+
+  part = model.questions[shown.number]
+  answer = part.answers[shown.paper]
+  if shown.is_check {
+    expect answer.has_agreed is none and not answer.text.is_empty()
+  } else {
+    expect screen.contains("({answer.stage.name.replace("_", " ")})")
+  }
+
+  expect screen.contains("Score {part.score(model.ticks)}/{part.maximum}")
+  for id, fault in part.faults {
+    row = "{id} [{if model.ticks.has(id) { "x" } else { " " }}]  -{fault.cost} {fault.name}"
+    tally = " {part.answers.count(other => other.carried.has(id))} so far"
+    expect screen.lines().any(line => line.contains(row) and line.contains(tally))
+  }
+}
+
+fn expect_folder(model: Model) {
+  for number, part in folder.read_exam(exam_folder).questions {
+    wanted = model.questions[number]
+    expect wanted.faults == part.deductions.map(saved => {
+      Fault { name: saved.fault, cost: saved.cost, comment: saved.comment }
+    })
+
+    expect wanted.answers == part.answers.map(saved => ModelAnswer {
+      text: saved.text,
+      carried: saved.carried,
+      stage: match saved.status {
+        :unseen => :new
+        :sent_back(_) => :second_look
+        :marked => :marked
+      },
+      has_agreed: saved.check.map(check => check is :agreed),
+    })
+
+    for paper, answer in wanted.answers {
+      expect part.score(paper)
+        == if answer.stage is :marked { wanted.score(answer.carried) } else { none }
+    }
+  }
+
+  expect written_feedback() == model.files
+}
+
+// The table is given without its quotes, since the writer may put those around any cell.
+fn written_feedback() -> Map<Text, Text> {
+  var files = Map<Text, Text>()
+  for path, contents in Fs.files {
+    name = path.strip_prefix("exam/feedback/") else continue
+    text = contents.utf8_lossy()
+    files[name] = if name == "totals.csv" {
+      csv.rows(text, ',').map(cells => cells.join(",")).join("\n")
+    } else {
+      text
+    }
+  }
+
+  files
+}
+
+test "any marking agrees with the model, on the screen and in the folder, and can be finished" (
+  seed: u8,
+  head_start: Small,
+  steps: List<Step>,
+) {
+  set_time_limit(120s)
+  var desk = Desk.load(sample(seed)), model = Model.new()
+
+  // Random steps alone would seldom get as far as a sheet that a change could put out of date.
+  for turn in 0..3 * (4 - head_start) {
+    take_step(edit desk, edit model, :tick_and_confirm(turn % 3, turn % 2 == 0))
+  }
+
+  take_step(edit desk, edit model, :release)
+  take_step(edit desk, edit model, :confirm)
+  for step in steps { take_step(edit desk, edit model, step) }
+
+  // Each question takes an Enter to open it, one for its check and one for each answer.
+  for _ in 0..2 * (class_size + 2) + 2 { take_step(edit desk, edit model, :confirm) }
+  take_step(edit desk, edit model, :release)
+  expect model.files.size == class_size + 1
 }

@@ -1,6 +1,5 @@
 // A Session runs the view with no terminal.
 import ./answers_file
-import ./feedback
 import ./queue { Queue }
 import ./rubric_file
 
@@ -215,131 +214,7 @@ test "a long rubric leaves room for the answer on a short screen" {
   expect desk.press("").contains("ice #0.")
 }
 
-// A model of the spec. It knows only what a teacher would: the screen, and the keys that she typed.
-
 type Small = Int where 0 <= it <= 4
-type Move = left | right | back | escape | down
-
-type Step =
-  | tick(Small)
-  | confirm
-  | tick_and_confirm(Small)
-  | move(Move)
-  | reprice(Small)
-  | split(Small, Small)
-
-// `marks` has the deductions of each answer that's marked.
-data ModelQuestion { maximum: Int, costs: List<Int>, marks: Map<Int, Set<Size>> = Map() }
-
-fn ModelQuestion.score(self, paper: Int) -> Int? {
-  carried = try @marks.get(paper)
-  max(@maximum - carried.keys().sum(id => @costs[id]), 0)
-}
-
-const model_class = 4
-
-// Returns the question and the paper whose answer is on the screen.
-fn answer_on(screen: Str) -> (Size, Size)? {
-  for number, word in ["ice", "speed"] {
-    for paper in 0..model_class {
-      if screen.contains("{word} #{paper}.") { return (number, paper) }
-    }
-  }
-
-  none
-}
-
-fn ticks_on(screen: Str) -> Set<Size> {
-  ids: List<Size> = List.filled_by(10, id => id)
-  Set.of(ids.filter(id => screen.contains("{id} [x]")))
-}
-
-fn confirm_in_both(edit desk: Desk, edit model: List<ModelQuestion>, uses_second: Bool) {
-  screen = desk.press("")
-  after = desk.press("\r")
-  (number, paper) = answer_on(screen) else return
-  ticks = ticks_on(screen)
-
-  // An answer that's called new although it has a mark is a check.
-  if screen.contains("(new)") and model[number].marks.get(paper) is some(first) {
-    expect after.contains("with different deductions") == (first != ticks)
-    if first == ticks { return }
-    expect not after.contains("Pupil")
-    _ = desk.press(if uses_second { "u" } else { "k" })
-    if not uses_second { return }
-  }
-
-  model[number].marks[paper] = ticks
-}
-
-fn take_step(edit desk: Desk, edit model: List<ModelQuestion>, step: Step) {
-  shown = answer_on(desk.press(""))
-  id = desk.app.selected_deduction
-  match step {
-    :tick(key) => _ = desk.press("{key}")
-    :confirm => confirm_in_both(edit desk, edit model, uses_second: true)
-    :tick_and_confirm(key) => {
-      _ = desk.press("{key}")
-      confirm_in_both(edit desk, edit model, uses_second: key > 1)
-    }
-    :move(to) => _ = desk.press([left, right, backspace, escape, down][Int(to)])
-    :reprice(cost) => if shown is some((number, _)) {
-      _ = desk.press("r{cost}\r")
-      model[number].costs[id] = cost
-    }
-    // With more than ten deductions the list scrolls, and the model couldn't see every tick.
-    :split(first, second) => if shown is some((number, _)) and model[number].costs.size < 10 {
-      _ = desk.press("s\x15One\r{first}\r\rOther\r{second}\r\r")
-      model[number].costs[id] = first
-      model[number].costs.push(second)
-      model[number].marks.retain((_, carried) => not carried.has(id))
-    }
-  }
-}
-
-fn expect_agreement(edit desk: Desk, model: [ModelQuestion]) {
-  expect not desk.press("").contains("Pupil")
-  released = feedback.files(desk.app.exam)
-  for paper in 0..model_class {
-    scores = model.map(part => part.score(paper))
-    for number, part in desk.app.exam.questions { expect part.score(paper) == scores[number] }
-
-    sheet = released.first_where(file => file.text.starts_with("Pupil{paper}\n"))
-    if scores is [some(one), some(other)] {
-      expect sheet is some(file) and file.text.contains("Total: {one + other}/8")
-    } else {
-      expect sheet is none
-    }
-  }
-}
-
-test "any marking agrees with the model, shows no name and can be finished" (
-  head_start: Small,
-  steps: List<Step>,
-) {
-  set_time_limit(120s)
-  var desk = Desk.new(model_class)
-  desk.session.resize((80, 30))
-  var model: List<ModelQuestion> = [
-    ModelQuestion { maximum: 5, costs: [5, 1, 2] },
-    ModelQuestion { maximum: 3, costs: [3, 1] },
-  ]
-
-  // Random steps alone would seldom get as far as a finished paper.
-  for turn in 0..3 * head_start {
-    take_step(edit desk, edit model, :tick_and_confirm(turn % 3))
-  }
-
-  for step in steps {
-    take_step(edit desk, edit model, step)
-    expect_agreement(edit desk, model)
-  }
-
-  // Each question takes an Enter to open it, one for its check and one for each answer.
-  for _ in 0..2 * (model_class + 2) + 2 { take_step(edit desk, edit model, :confirm) }
-  expect_agreement(edit desk, model)
-  expect model.all(part => part.marks.size == model_class)
-}
 
 test "no keys on a screen of any size cause a panic" (keys: List<u8>, columns: u8, rows: Small) {
   set_time_limit(120s)
