@@ -1,4 +1,5 @@
 // A Session runs the view with no terminal.
+import extra/tui
 import ./answers_file
 import ./queue { Queue }
 import ./rubric_file
@@ -18,8 +19,8 @@ fn Desk.new(class_size: Size) -> Desk {
   Desk.with_answers("student,Q1,Q2\n{rows.join("")}")
 }
 
-fn Desk.with_answers(answers: Str) -> Desk {
-  loaded = answers_file.parse(answers, rubric_file.parse(rubric), 7) catch e {
+fn Desk.with_answers(answers: Str, seed: u32 = 7) -> Desk {
+  loaded = answers_file.parse(answers, rubric_file.parse(rubric), seed) catch e {
     panic("{e.message}")
   }
 
@@ -27,9 +28,11 @@ fn Desk.with_answers(answers: Str) -> Desk {
 }
 
 // Types the keys, and returns the text on the screen.
-fn Desk.press(edit self, keys: Str) -> Text {
+fn Desk.press(edit self, keys: Str) -> Text { @draw(keys).text() }
+
+fn Desk.draw(edit self, keys: Str) -> tui.Frame {
   @session.send_keys(keys, uses_alt: false)
-  @session.render((edit provider) => with ui.View = edit provider { show(edit @app) }).text()
+  @session.render((edit provider) => with ui.View = edit provider { show(edit @app) })
 }
 
 test "the overview lists the questions and how far they've got" {
@@ -198,6 +201,88 @@ test "a check whose answer is sent back becomes that answer's second look" {
   var desk = at_check()
   screen = desk.press("1{split_keys}")
   expect screen.contains("Answer 1 (second look)") and screen.contains(desk.text_at(0))
+}
+
+// What a teacher might do to find out whether an answer is a check, short of confirming it.
+table Probe | keys: Str {
+  tick      | "1"
+  no_credit | "0"
+  space     | "\x1b[B "
+  scroll    | "\x1b[6~"
+  reprice   | "r3\r"
+  add       | "nMore\r1\r\r"
+  split     | "22s\x15Hazy\r1\r\rWrong\r4\r\r"
+  try_split | "11s\x1b"
+  quit      | "q"
+}
+
+type ClassSize = Int where 3 <= it <= 35
+type Probes = List<Probe> where it.size <= 5
+
+fn desk_with_texts(texts: [Text], seed: u32) -> Desk {
+  rows = List.filled_by(texts.size, paper => "Pupil{paper},\"{texts[paper]}\",x\n")
+  Desk.with_answers("student,Q1,Q2\n{rows.join("")}", seed)
+}
+
+// Marks a class, and compares each check with a twin class that has no checks, in which someone
+// really did write that text at that position.
+fn expect_checks_to_look_new(size: Size, seed: u32, probes: [Probe]) {
+  texts = List.filled_by(size, paper => "ice #{paper}.{"\nmore".repeat(paper % 2 * 20)}")
+  var desk = desk_with_texts(texts, seed), check_count = 0
+  order = Queue.new(desk.app.question(), seed, 0).order
+  var typed = "\r", typed_in_twin = "\r"
+  var screen = desk.press(typed)
+
+  for position, paper in order {
+    shown = order.first_where(other => screen.contains("ice #{other}.")) else panic("{screen}")
+    if shown != paper {
+      // Only an early answer that isn't blank can be a check.
+      var twin_texts = copy texts
+      for early in order[..size / 3] { twin_texts[early] = "" }
+      twin_texts[paper] = texts[shown]
+
+      var real = desk_with_texts(texts, seed), twin = desk_with_texts(twin_texts, seed)
+      expect real.draw(typed).runs() == twin.draw(typed_in_twin).runs()
+
+      // The overview counts the checks that are over, so it's only the same before the first.
+      overviews = (real.draw(escape).runs(), twin.draw(escape).runs())
+      if check_count == 0 { expect overviews.0 == overviews.1 }
+      for keys in ["\r", left, right, backspace, right] {
+        expect real.draw(keys).runs() == twin.draw(keys).runs()
+      }
+
+      for probe in probes {
+        expect real.draw(probe.keys).runs() == twin.draw(probe.keys).runs()
+      }
+
+      check_count += 1
+      typed += "{keys_for(shown)}\r"
+      expect desk.press("{keys_for(shown)}\r").contains("the same both times")
+    }
+
+    typed += "{keys_for(paper)}\r"
+    typed_in_twin += "{if position < size / 3 { "0" } else { "" }}{keys_for(paper)}\r"
+    screen = desk.press("{keys_for(paper)}\r")
+  }
+
+  expect check_count == size.ceil_div(30)
+}
+
+// Nobody carries deduction 2, since splitting one that a check's answer carries does show it up.
+fn keys_for(paper: Size) -> Str { ["1", "01", "11"][paper % 3] }
+
+test "in any class, a check is drawn just as a new answer with its text would be" (
+  size: ClassSize,
+  seed: u32,
+  probes: Probes,
+) {
+  set_time_limit(120s)
+  expect_checks_to_look_new(size, seed, probes)
+}
+
+test "all three checks in a class of ninety are drawn as new answers" {
+  set_time_limit(120s)
+  expect_checks_to_look_new(90, 7, Probe.all)
 }
 
 test "new deductions get capital letters after 9, and the arrows reach those after Z" {
