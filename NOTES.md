@@ -27,5 +27,6 @@
 - If a save fails, the screen says so, it's tried again every two seconds, and `q` is refused. Leaving with unsaved marks exits with 1.
 - A paper that isn't fully marked has no sheet, and its row in totals.csv says "withheld" and has no scores.
 - The sheets and totals.csv belong to the program, which replaces or deletes them even if they were edited. It leaves other files in feedback/ alone.
+- If marks.json is replaced by hand, sheets that were written from the old one can stay until feedback is next written. That replaces or deletes the sheet of each student who has the same name and row as before.
 - If a sheet can't be written or removed, the screen names the folder and not the file, which has a student's name.
 - The screen shows the first four rows of a prompt, and a sheet has all of it.

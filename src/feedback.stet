@@ -29,6 +29,17 @@ pub fn files(exam: Exam) -> List<File> {
   released
 }
 
+// The names that the sheets of the papers that aren't fully marked would have.
+pub fn withheld_names(exam: Exam) -> List<Text> {
+  var names = List<Text>()
+  for paper in 0..exam.paper_count() {
+    outcome = exam.outcome(paper)
+    if outcome.grade is none { names.push(sheet_name(paper, outcome.student)) }
+  }
+
+  names
+}
+
 // The number keeps apart two names that have the same letters.
 fn sheet_name(paper: Size, student: Str) -> Text {
   var letters = ""

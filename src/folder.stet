@@ -37,13 +37,17 @@ fn withdraw(sheets: Path, was: Exam, now: Exam) -> Size {
   present = Set.of(names)
   current = Set.of(feedback.files(now))
   stale = feedback.files(was).filter(file => present.has(file.name) and not current.has(file))
-  for file in stale {
-    io.remove("{sheets}/{file.name}", durable: false) catch e { fail without_name(e, sheets) }
+  remove_files(sheets, stale.map(file => file.name))
+  stale.size
+}
+
+fn remove_files(sheets: Path, names: [Text]) {
+  for name in names {
+    io.remove("{sheets}/{name}", durable: false) catch e { fail without_name(e, sheets) }
   }
 
   // This is needed even if nothing is left to remove, since an earlier try may have failed here.
   io.sync(sheets)
-  stale.size
 }
 
 // Pass only the exam that's saved.
@@ -52,10 +56,15 @@ pub fn release(folder: Path, exam: Exam) {
     any file in feedback.files(exam) { contents == file.text.bytes }
   }
 
-  claim never uses files except [io.make_folders, io.save]
+  claim never uses files except [io.make_folders, io.remove, io.sync, io.save]
 
   sheets = feedback_folder(folder)
   io.make_folders(sheets)
+
+  // A withheld paper can still have a sheet if marks.json was restored, or deleted and loaded
+  // again.
+  remove_files(sheets, feedback.withheld_names(exam))
+
   for file in feedback.files(exam) {
     io.save("{sheets}/{file.name}", file.text) catch e { fail without_name(e, sheets) }
   }

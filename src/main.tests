@@ -251,3 +251,19 @@ test "a sheet that can't be removed or written doesn't give away whose it is" wi
     expect not screen(process).contains("-ann") and not screen(process).contains("-bo")
   })
 }
+
+test "a withheld paper's sheet from before the exam was loaded again doesn't outlast a release"
+    with scenarios {
+  with_files(() => {
+    first = mark_and_release()
+    first.type_text("q")
+    expect first.wait_for_exit(5s) == 0
+    remove_file("exam/marks.json")
+
+    second = load_and_start()
+    press(second, "\r0\r\x1b", "1 of 2 papers")
+    press(second, "f", "Withheld: 1.")
+    power_loss()
+    expect released_totals() == ["Total: 0/5"]
+  })
+}
