@@ -4,6 +4,7 @@
 - **What about a total that was released before a change?** The spec only says that none is released while a paper is partly unmarked. Here a change also deletes each written sheet that it makes wrong, so that a stale one can't be handed out. Copies made elsewhere are out of reach.
 - **Which mark counts when a consistency check disagrees?** Here the teacher chooses, and the first one stands until she does.
 - **Is a name that a student wrote inside an answer hidden?** Here it isn't, since answers are shown as they were written.
+- **May a split give a check away?** If the teacher splits a deduction while a check that carried it is on the screen, the spec has that answer sent back. Here it turns into its second look on the spot, so she can tell that it wasn't new, despite rule 5. The check still comes afterward.
 
 ## Rules that must always hold
 1. Answers to one question with the same deductions get the same whole-number score, between zero and the maximum, whenever they were marked.
@@ -19,7 +20,7 @@
 - `load` never replaces an exam, and only one `mark` can have a folder open.
 - Each question's answers come in their own shuffled order, which stays the same between sittings. Those that were sent back come first, and any that were skipped come round again.
 - Finishing a question stops at the overview.
-- A new blank answer starts with "No credit" ticked, and still has to be confirmed.
+- A new blank answer starts with "No credit" ticked, and still has to be confirmed. If that deduction has been split, it starts with the first half.
 - Ticks don't count until Enter. Leaving an answer with unconfirmed ticks is refused, but Ctrl-C drops them.
 - The first half of a split keeps the old key, and the second gets the next free one. A second look may choose either, both or neither. A split can't be undone.
 - Each question has a check for every 30 students, rounded up, and none in a class of one or two. Answers from the first third of the queue return in the second half, and blank ones never do.
