@@ -22,7 +22,7 @@ pub fn lock(folder: Path) -> io.Lock { io.lock("{folder}/", 0s) }
 // Replaces the saved exam `was` with `now`, and returns how many feedback files that made wrong.
 // Those are removed first, so that even a crash leaves none that disagrees with the saved marks.
 pub fn save(folder: Path, was: Exam, now: Exam) -> Size {
-  claim before io.save(_, _) { withdraw returned _ }
+  claim before io.save(_, contents) { withdraw returned _ and contents == now.encode().bytes }
   claim if succeeds {
     any io.save(_, contents) returned _ { contents == now.encode().bytes }
   }

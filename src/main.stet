@@ -20,6 +20,10 @@ type Command =
 
 Command is cli.Cli
 
+// Marks and feedback are written only by the functions whose claims say what they write.
+claim never uses files except [files.read, folder.create, folder.lock, folder.save, folder.release]
+claim never uses folder.release except [Sitting.release]
+
 type Failure { message: Text }
 
 // How long the program has to finish after a signal such as SIGTERM.

@@ -32,6 +32,8 @@ pub fn Sitting.new(take exam: Exam) -> Sitting {
 // isn't on the disk without saying so.
 pub fn Sitting.show(edit self, place: Path) {
   claim if (old self).is_saved_or_warning() { @is_saved_or_warning() }
+  claim identical(@saved, old @saved)
+    or any folder.save(_, _, now) returned _ { identical(now, @saved) }
 
   view.show(edit @app)
 
