@@ -267,3 +267,18 @@ test "a withheld paper's sheet from before the exam was loaded again doesn't out
     expect released_totals() == ["Total: 0/5"]
   })
 }
+
+test "a sitting that was left open doesn't save over the exam that has taken its place"
+    with scenarios {
+  with_files(() => {
+    forgotten = load_and_start()
+    remove_file("exam/marks.json")
+    write_file("answers.csv", "student,Q1\nCy,It sinks.\nDi,It sinks.\n")
+    expect run_command(load_command).exit_code == 0
+    other = read_file("exam/marks.json")
+
+    press(forgotten, "\r1\r", "Answer 2")
+    expect read_file("exam/marks.json") == other
+    expect screen(forgotten).contains("NOT SAVED")
+  })
+}
