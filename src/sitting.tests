@@ -461,3 +461,59 @@ test "any marking agrees with the model, on the screen and in the folder, and ca
   take_step(edit desk, edit model, :release)
   expect model.files.size == class_size + 1
 }
+
+// What a teacher might do in a window that's still open. Each ends in the overview.
+table Errand | keys: Str                          | is_change: Bool {
+  remark     | "\r1\r\x1b"                        | true
+  reprice    | "\r11r3\r\x1b"                     | true
+  split      | "\r11s\r1\r\rOther\r2\r\r\x1b\x1b" | true
+  add        | "\rnMore\r1\r\r\x1b"               | true
+  release    | "f"                                | false
+}
+
+type Errands = List<Errand> where it.size <= 4
+
+fn finish_and_release(edit desk: Desk) {
+  while not desk.press("\r").text().contains("4 of 4 papers") {}
+  expect desk.press("f").text().contains("Wrote 4 sheets")
+}
+
+test "whatever's done in a sitting whose folder has been taken over, it warns and touches nothing" (
+  other_seed: u8,
+  earlier: Errands,
+  later: Errands,
+) {
+  set_time_limit(120s)
+  var desk = Desk.load(sample(7))
+  finish_and_release(edit desk)
+  for errand in earlier { _ = desk.press(errand.keys) }
+
+  // Even with the same seed, this copy has marks that the first one doesn't.
+  var other = Desk.load(sample(other_seed))
+  finish_and_release(edit other)
+  _ = other.press("\r0\r\x1bf")
+  theirs = copy Fs.files
+
+  for errand in later {
+    screen = desk.press(errand.keys).text()
+    expect screen.contains(if errand.is_change { "NOT SAVED" } else { "Can't write the feedback" })
+    expect Fs.files == theirs
+  }
+}
+
+test "a sitting's own saves are never taken for someone else's, however they failed" (
+  errands: Errands,
+  gaps: List<u8>,
+) {
+  set_time_limit(120s)
+  var desk = Desk.load(sample(7))
+  finish_and_release(edit desk)
+
+  // Some of these come after the new file is in place, so the save fails although it was made.
+  Fs.failing_changes = gaps.map(gap => gap % 8)
+  for errand in errands { _ = desk.press(errand.keys) }
+  Fs.failing_changes = []
+
+  expect not desk.press(Errand.remark.keys).text().contains("NOT SAVED")
+  expect folder.read_exam(exam_folder).questions == desk.sitting.app.exam.questions
+}
