@@ -26,6 +26,7 @@
 - Each question has a check for every 30 students, rounded up, and none in a class of one or two. Answers from the first third of the queue return in the second half, and blank ones never do.
 - A check is left out if its answer is unmarked when its turn comes. It agrees only if the deductions are the same, whatever the score.
 - If a save fails, the screen says so, it's tried again every two seconds, and `q` is refused. Leaving with unsaved marks exits with 1.
+- If marks.json is changed or replaced while `mark` has it open, that sitting saves nothing and writes no feedback. Leave it with Ctrl-C to keep the file, or move the file away to keep the sitting's marks.
 - A paper that isn't fully marked has no sheet, and its row in totals.csv says "withheld" and has no scores.
 - The sheets and totals.csv belong to the program, which replaces or deletes them even if they were edited. It leaves other files in feedback/ alone.
 - If marks.json is replaced by hand, sheets that were written from the old one can stay until feedback is next written. That replaces or deletes the sheet of each student who has the same name and row as before.

@@ -8,7 +8,6 @@ import system
 import terminal
 import extra/term_ui as ui
 import ./answers_file
-import ./exam { Exam }
 import ./folder
 import ./rubric_file
 import ./sitting { Sitting }
@@ -59,8 +58,8 @@ fn read_input(file: Path) -> Text {
   io.read_text(file) catch e { fail Failure { message: e.unquoted() } }
 }
 
-fn open_exam(from: Path) -> Exam {
-  folder.read_exam(from) catch e {
+fn open_exam(from: Path) -> folder.Opened {
+  folder.open(from) catch e {
     fail match e {
       io.Error(reason) => Failure { message: "can't open the exam: {reason.unquoted()}" }
       json.Error(reason) => Failure { message: "marks.json is damaged: {reason}" }

@@ -279,6 +279,6 @@ test "a sitting that was left open doesn't save over the exam that has taken its
 
     press(forgotten, "\r1\r", "Answer 2")
     expect read_file("exam/marks.json") == other
-    expect screen(forgotten).contains("NOT SAVED")
+    expect screen(forgotten).contains("NOT SAVED, still trying: exam/marks.json: it has changed")
   })
 }

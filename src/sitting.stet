@@ -10,6 +10,7 @@ const retry_interval = 2s
 pub type Sitting {
   app: App,
   saved: Exam,
+  expected: folder.Expected,
   // The app's revision when a save last succeeded, and when one was last tried.
   saved_revision: Int = 0,
   tried_revision: Int = 0,
@@ -22,10 +23,10 @@ spec fn Sitting.is_saved_or_warning(self) -> Bool {
   @saved_revision == @app.revision or @app.save_error is not none
 }
 
-pub fn Sitting.new(take exam: Exam) -> Sitting {
-  claim identical(result.saved, old exam) and result.is_saved_or_warning()
+pub fn Sitting.new(opened: folder.Opened) -> Sitting {
+  claim identical(result.saved, opened.exam) and result.is_saved_or_warning()
 
-  Sitting { app: App.new(exam), saved: exam }
+  Sitting { app: App.new(opened.exam), saved: opened.exam, expected: opened.expected }
 }
 
 // A change is saved before the next frame is drawn, so the screen never moves on from a mark that
@@ -33,7 +34,7 @@ pub fn Sitting.new(take exam: Exam) -> Sitting {
 pub fn Sitting.show(edit self, place: Path) {
   claim if (old self).is_saved_or_warning() { @is_saved_or_warning() }
   claim identical(@saved, old @saved)
-    or any folder.save(_, _, now) returned _ { identical(now, @saved) }
+    or any folder.save(_, _, now, _) returned _ { identical(now, @saved) }
 
   view.show(edit @app)
 
@@ -50,7 +51,7 @@ pub fn Sitting.show(edit self, place: Path) {
 // Returns what to tell the teacher.
 fn Sitting.release(edit self, place: Path) -> Text {
   // What's released is the marks as they stand, and only once they've been saved.
-  claim before folder.release(_, exam) {
+  claim before folder.release(_, exam, _) {
     identical(exam, old @app.exam) and Sitting.save returned _
   }
 
@@ -60,7 +61,7 @@ fn Sitting.release(edit self, place: Path) -> Text {
     return "No paper is fully marked yet, so there's no feedback to write."
   }
 
-  folder.release(place, @saved)
+  folder.release(place, @saved, edit @expected)
   sheets = finished.with_noun("sheet", "sheets")
   withheld = @saved.paper_count() - finished
   "Wrote {sheets} and the totals to {place.display()}/feedback. Withheld: {withheld}."
@@ -70,12 +71,12 @@ pub fn Sitting.save(edit self, place: Path) {
   claim identical(@app.exam, old @app.exam)
   claim identical(@saved, if succeeds { @app.exam } else { old @saved })
   claim identical(@saved, old @saved)
-    or any folder.save(_, _, now) returned _ { identical(now, @saved) }
+    or any folder.save(_, _, now, _) returned _ { identical(now, @saved) }
 
   if @saved_revision == @app.revision { return }
 
   @tried_revision = @app.revision
-  withdrawn = folder.save(place, @saved, @app.exam)
+  withdrawn = folder.save(place, @saved, @app.exam, edit @expected)
   @saved = @app.exam
   @saved_revision = @app.revision
   @app.save_error = none

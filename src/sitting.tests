@@ -41,7 +41,7 @@ fn Desk.load(exam: Exam) -> Desk {
 }
 
 fn Desk.resume() -> Desk {
-  Desk { sitting: Sitting.new(folder.read_exam(exam_folder)), session: ui.Session.new((80, 30)) }
+  Desk { sitting: Sitting.new(folder.open(exam_folder)), session: ui.Session.new((80, 30)) }
 }
 
 fn Desk.press(edit self, keys: Str) -> tui.Frame {
@@ -397,7 +397,7 @@ fn expect_screen(screen: Str, model: Model) {
 }
 
 fn expect_folder(model: Model) {
-  for number, part in folder.read_exam(exam_folder).questions {
+  for number, part in folder.open(exam_folder).exam.questions {
     wanted = model.questions[number]
     expect wanted.faults == part.deductions.map(saved => {
       Fault { name: saved.fault, cost: saved.cost, comment: saved.comment }
@@ -501,19 +501,18 @@ test "whatever's done in a sitting whose folder has been taken over, it warns an
   }
 }
 
-test "a sitting's own saves are never taken for someone else's, however they failed" (
-  errands: Errands,
-  gaps: List<u8>,
-) {
+test "a sitting's own saves are never taken for someone else's, however they failed" {
   set_time_limit(120s)
   var desk = Desk.load(sample(7))
   finish_and_release(edit desk)
 
-  // Some of these come after the new file is in place, so the save fails although it was made.
-  Fs.failing_changes = gaps.map(gap => gap % 8)
-  for errand in errands { _ = desk.press(errand.keys) }
-  Fs.failing_changes = []
+  // A save's last sync comes after the new file is in place, so it can fail although it was made.
+  for good_syncs in [each(0..4), each(0..4), each(0..4)] {
+    Fs.syncs_before_failure = good_syncs
+    _ = desk.press(Errand.add.keys)
+  }
 
+  Fs.syncs_before_failure = none
   expect not desk.press(Errand.remark.keys).text().contains("NOT SAVED")
-  expect folder.read_exam(exam_folder).questions == desk.sitting.app.exam.questions
+  expect folder.open(exam_folder).exam.questions == desk.sitting.app.exam.questions
 }
