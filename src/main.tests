@@ -282,3 +282,36 @@ test "a sitting that was left open doesn't save over the exam that has taken its
     expect screen(forgotten).contains("NOT SAVED, still trying: exam/marks.json: it has changed")
   })
 }
+
+fn quit(process: HostProcess) {
+  process.type_text("q")
+  expect process.wait_for_exit(5s) == 0
+}
+
+test "no total outlasts a release after marks.json is restored to before any paper was marked"
+    with scenarios {
+  with_files(() => {
+    expect run_command(load_command).exit_code == 0
+    backup = read_file("exam/marks.json") else panic("it was just loaded")
+    first = resume()
+    press(first, "\r1\r\rf", "Wrote 2 sheets")
+    quit(first)
+    write_file("exam/marks.json", backup)
+
+    press(resume(), "f", "No paper is fully marked yet")
+    expect released_totals().is_empty() and read_file("exam/feedback/totals.csv") is none
+  })
+}
+
+test "an exam isn't loaded beside the feedback of an earlier one" with scenarios {
+  with_files(() => {
+    quit(mark_and_release())
+    remove_file("exam/marks.json")
+
+    // The late student moves the others down a row, so new sheets wouldn't replace their old ones.
+    write_file("answers.csv", "student,Q1\nAbe,It floats.\nAnn,It floats.\nBo,It floats.\n")
+    expect_refusal(load_command, "exam/feedback holds an earlier exam's feedback")
+    expect read_file("exam/marks.json") is none
+    expect released_totals() == ["Total: 3/5", "Total: 5/5"]
+  })
+}
