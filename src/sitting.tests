@@ -516,3 +516,49 @@ test "a sitting's own saves are never taken for someone else's, however they fai
   expect not desk.press(Errand.remark.keys).text().contains("NOT SAVED")
   expect folder.open(exam_folder).exam.questions == desk.sitting.app.exam.questions
 }
+
+// A class of those of these students who are present, with the first of its papers marked.
+fn partly_marked(present: [Bool; 3], marked: Size, carried: Set<Size>) -> Exam {
+  var answers = "student,Q1\n"
+  for at, name in ["Abe", "Ann O'Neil", "李"] {
+    if present[at] { answers.add("{name},ice\n") }
+  }
+
+  var exam = answers_file.parse("{answers}???,ice", rubric_file.parse("Q1 (5)\n-1 Vague"), 7).exam
+  for paper in 0..min(marked, exam.paper_count()) { exam.apply(0, :mark(paper, carried)) }
+  exam
+}
+
+fn feedback_after_release() -> Map<Text, Text> {
+  var desk = Desk.resume()
+  expect not desk.press("f").text().contains("Can't")
+  written_feedback()
+}
+
+test "a release leaves just what it would in a new folder, whatever was released there before" (
+  classes: [[Bool; 3]; 2],
+  marked: [Small; 2],
+  is_restored: Bool,
+  has_lost_table: Bool,
+) {
+  earlier = partly_marked(classes[0], marked[0], Set.of([1]))
+  later = partly_marked(classes[if is_restored { 0 } else { 1 }], marked[1], Set())
+  _ = Desk.load(later)
+  wanted = feedback_after_release()
+
+  _ = Desk.load(earlier)
+  before = feedback_after_release()
+  if has_lost_table { io.remove("exam/feedback/totals.csv") }
+  io.remove("exam/marks.json")
+  if is_restored {
+    io.save("exam/marks.json", later.encode())
+  } else {
+    // Loading may be refused, but only for the sake of feedback that's there.
+    folder.create(exam_folder, later) catch _ {
+      expect not before.is_empty() and not io.exists("exam/marks.json")
+      return
+    }
+  }
+
+  expect feedback_after_release() == wanted
+}
