@@ -17,7 +17,8 @@
 ## Other rules
 - Two students can't have the same name, ignoring case. Columns that the rubric doesn't name are reported and left out, and empty rows are skipped.
 - In the rubric, a line that starts with `#` is a note. A cost may be zero, or more than the maximum.
-- `load` never replaces an exam, and only one `mark` can have a folder open.
+- `load` never replaces an exam. It also refuses a folder whose feedback/ has a totals.csv, or a file that's named like a sheet.
+- Only one `mark` can have a folder open.
 - Each question's answers come in their own shuffled order, which stays the same between sittings. Those that were sent back come first, and any that were skipped come round again.
 - Finishing a question stops at the overview.
 - A new blank answer starts with "No credit" ticked, and still has to be confirmed. If that deduction has been split, it starts with the first half.
@@ -29,6 +30,6 @@
 - If marks.json is changed or replaced while `mark` has it open, that sitting saves nothing and writes no feedback. Leave it with Ctrl-C to keep the file, or move the file away to keep the sitting's marks.
 - A paper that isn't fully marked has no sheet, and its row in totals.csv says "withheld" and has no scores.
 - The sheets and totals.csv belong to the program, which replaces or deletes them even if they were edited. It leaves other files in feedback/ alone.
-- If marks.json is replaced by hand, sheets that were written from the old one can stay until feedback is next written. That replaces or deletes the sheet of each student who has the same name and row as before.
+- If marks.json is replaced by hand, sheets that were written from the old one can stay until the next `f`. That replaces or deletes the sheet of each student who has the same name and row as before.
 - If a sheet can't be written or removed, the screen names the folder and not the file, which has a student's name.
 - The screen shows the first four rows of a prompt, and a sheet has all of it.

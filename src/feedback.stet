@@ -7,6 +7,8 @@ import ./question { Points, Question }
 // This leaves room for the rest of a file's name within the usual 255 bytes.
 const max_slug_bytes = 100
 
+const table_name = "totals.csv"
+
 pub data File { name: Text, text: Text }
 
 pub fn files(exam: Exam) -> List<File> {
@@ -25,11 +27,12 @@ pub fn files(exam: Exam) -> List<File> {
     if sheet(exam, paper) is some(file) { released.push(file) }
   }
 
-  released.push(File { name: "totals.csv", text: totals(exam) })
+  released.push(File { name: table_name, text: totals(exam) })
   released
 }
 
-// The names that the sheets of the papers that aren't fully marked would have.
+// The names of the files that mustn't be out: each unfinished paper's sheet, and the table if every
+// paper is unfinished.
 pub fn withheld_names(exam: Exam) -> List<Text> {
   var names = List<Text>()
   for paper in 0..exam.paper_count() {
@@ -37,7 +40,15 @@ pub fn withheld_names(exam: Exam) -> List<Text> {
     if outcome.grade is none { names.push(sheet_name(paper, outcome.student)) }
   }
 
+  if exam.finished_count() == 0 { names.push(table_name) }
   names
+}
+
+// Whether some exam's sheet or table could have this name.
+pub fn is_feedback_name(name: Str) -> Bool {
+  (number, rest) = name.cut('-')
+  is_sheet = number.size >= 2 and number.parse_digits(10) is not none and rest is not none
+  name == table_name or (is_sheet and name.ends_with(".txt"))
 }
 
 // The number keeps apart two names that have the same letters.

@@ -47,4 +47,5 @@ test "a paper that's partly unmarked has no sheet and no scores" {
 test "any name makes a short file name that stays in its folder" (student: Text) {
   name = sheet_name(0, student.repeat(50))
   expect name.size <= 255 and name.starts_with("01-") and not name.contains("/")
+  expect is_feedback_name(name)
 }

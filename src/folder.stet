@@ -8,8 +8,15 @@ fn marks_file(folder: Path) -> Path { "{folder}/marks.json" }
 
 fn feedback_folder(folder: Path) -> Path { "{folder}/feedback" }
 
-// Fails with `exists` if the folder already holds an exam.
+// Fails with `exists` if the folder already holds an exam, and with `not_empty` if it holds only an
+// earlier one's feedback. That would pass for this exam's, and may be all that's left of those
+// marks.
 pub fn create(folder: Path, exam: Exam) {
+  sheets = feedback_folder(folder)
+  has_feedback =
+    names_in(sheets) is some(names) and names.any(name => feedback.is_feedback_name(name))
+  if has_feedback and not io.exists(marks_file(folder)) { fail io.error(sheets, :not_empty) }
+
   io.make_folders(folder)
   io.save_new(marks_file(folder), exam.encode())
 }
@@ -54,12 +61,28 @@ pub fn save(folder: Path, was: Exam, now: Exam, edit expected: Expected) -> Size
   withdrawn
 }
 
+// Returns none if there's no such folder.
+fn names_in(sheets: Path) -> Set<Text>? {
+  names = io.list_names(sheets) catch io.Error { reason: :missing | :not_folder, .. } {
+    return none
+  }
+
+  Set.of(names)
+}
+
 fn withdraw(sheets: Path, was: Exam, now: Exam) -> Size {
-  names = io.list_names(sheets) catch io.Error { reason: :missing | :not_folder, .. } { return 0 }
-  present = Set.of(names)
+  present = names_in(sheets) else return 0
   current = Set.of(feedback.files(now))
   stale = feedback.files(was).filter(file => present.has(file.name) and not current.has(file))
   remove_files(sheets, stale.map(file => file.name))
+  stale.size
+}
+
+// A withheld paper can still have a sheet if marks.json was restored.
+fn withdraw_withheld(sheets: Path, exam: Exam) -> Size {
+  present = names_in(sheets) else return 0
+  stale = feedback.withheld_names(exam).filter(name => present.has(name))
+  remove_files(sheets, stale)
   stale.size
 }
 
@@ -72,27 +95,28 @@ fn remove_files(sheets: Path, names: [Text]) {
   io.sync(sheets)
 }
 
-// Pass only the exam that's saved.
-pub fn release(folder: Path, exam: Exam, edit expected: Expected) {
+// Pass only the exam that's saved. It writes nothing unless a paper is fully marked, and returns
+// how many old files it removed.
+pub fn release(folder: Path, exam: Exam, edit expected: Expected) -> Size {
   claim before io.remove(_, _) { refuse_if_replaced returned _ }
   claim before io.save(_, _) { refuse_if_replaced returned _ }
   claim before io.save(_, contents) {
     any file in feedback.files(exam) { contents == file.text.bytes }
   }
 
-  claim never uses files except [io.read, io.make_folders, io.remove, io.sync, io.save]
+  claim never uses files except [files.read, io.make_folders, io.remove, io.sync, io.save]
 
   refuse_if_replaced(folder, edit expected)
   sheets = feedback_folder(folder)
+  withdrawn = withdraw_withheld(sheets, exam)
+  if exam.finished_count() == 0 { return withdrawn }
+
   io.make_folders(sheets)
-
-  // A withheld paper can still have a sheet if marks.json was restored, or deleted and loaded
-  // again.
-  remove_files(sheets, feedback.withheld_names(exam))
-
   for file in feedback.files(exam) {
     io.save("{sheets}/{file.name}", file.text) catch e { fail without_name(e, sheets) }
   }
+
+  withdrawn
 }
 
 // A failure is shown on the screen, and a sheet's file is named after its student.

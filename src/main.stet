@@ -43,6 +43,12 @@ fn load(into: Path, answers: Path, rubric: Path) {
       fail Failure { message: "{e.unquoted()}, so choose another folder" }
     }
 
+    if e.reason is :not_empty {
+      fail Failure {
+        message: "{e.path} holds an earlier exam's feedback, so move it or choose another folder",
+      }
+    }
+
     fail Failure { message: "can't save the exam: {e.unquoted()}" }
   }
 

@@ -252,15 +252,25 @@ test "a sheet that can't be removed or written doesn't give away whose it is" wi
   })
 }
 
-test "a withheld paper's sheet from before the exam was loaded again doesn't outlast a release"
+fn quit(process: HostProcess) {
+  process.type_text("q")
+  expect process.wait_for_exit(5s) == 0
+}
+
+// Writes both sheets, and then puts marks.json back as it was before any marking.
+fn release_and_restore() {
+  process = load_and_start()
+  backup = read_file("exam/marks.json") else panic("it was just loaded")
+  press(process, "\r1\r\rf", "Wrote 2 sheets")
+  quit(process)
+  write_file("exam/marks.json", backup)
+}
+
+test "a withheld paper's sheet from before marks.json was restored doesn't outlast a release"
     with scenarios {
   with_files(() => {
-    first = mark_and_release()
-    first.type_text("q")
-    expect first.wait_for_exit(5s) == 0
-    remove_file("exam/marks.json")
-
-    second = load_and_start()
+    release_and_restore()
+    second = resume()
     press(second, "\r0\r\x1b", "1 of 2 papers")
     press(second, "f", "Withheld: 1.")
     power_loss()
@@ -283,22 +293,11 @@ test "a sitting that was left open doesn't save over the exam that has taken its
   })
 }
 
-fn quit(process: HostProcess) {
-  process.type_text("q")
-  expect process.wait_for_exit(5s) == 0
-}
-
 test "no total outlasts a release after marks.json is restored to before any paper was marked"
     with scenarios {
   with_files(() => {
-    expect run_command(load_command).exit_code == 0
-    backup = read_file("exam/marks.json") else panic("it was just loaded")
-    first = resume()
-    press(first, "\r1\r\rf", "Wrote 2 sheets")
-    quit(first)
-    write_file("exam/marks.json", backup)
-
-    press(resume(), "f", "No paper is fully marked yet")
+    release_and_restore()
+    press(resume(), "f", "there's no feedback to write. Removed 3 old")
     expect released_totals().is_empty() and read_file("exam/feedback/totals.csv") is none
   })
 }
@@ -313,5 +312,9 @@ test "an exam isn't loaded beside the feedback of an earlier one" with scenarios
     expect_refusal(load_command, "exam/feedback holds an earlier exam's feedback")
     expect read_file("exam/marks.json") is none
     expect released_totals() == ["Total: 3/5", "Total: 5/5"]
+
+    for name in ["01-ann.txt", "02-bo.txt", "totals.csv"] { remove_file("exam/feedback/{name}") }
+    write_file("exam/feedback/mine.txt", "not the program's")
+    expect run_command(load_command).exit_code == 0
   })
 }

@@ -56,15 +56,21 @@ fn Sitting.release(edit self, place: Path) -> Text {
   }
 
   @save(place)
-  finished = @saved.finished_count()
-  if finished == 0 {
-    return "No paper is fully marked yet, so there's no feedback to write."
+  withdrawn = folder.release(place, @saved, edit @expected)
+  removal = if withdrawn == 0 {
+    ""
+  } else {
+    " Removed {withdrawn.with_noun("old file", "old files")}."
   }
 
-  folder.release(place, @saved, edit @expected)
+  finished = @saved.finished_count()
+  if finished == 0 {
+    return "No paper is fully marked yet, so there's no feedback to write.{removal}"
+  }
+
   sheets = finished.with_noun("sheet", "sheets")
   withheld = @saved.paper_count() - finished
-  "Wrote {sheets} and the totals to {place.display()}/feedback. Withheld: {withheld}."
+  "Wrote {sheets} and the totals to {place.display()}/feedback. Withheld: {withheld}.{removal}"
 }
 
 pub fn Sitting.save(edit self, place: Path) {
