@@ -47,3 +47,9 @@ test "no text causes a panic" (text: Text) {
   _ = problem_in(text)
   _ = problem_in("student,Q1,Q2\n{text}")
 }
+
+test "answers of several lines can't be mistaken for rows with another separator" {
+  code = "\"x = 1;\ny = 2;\nz = 3;\""
+  expect load("student,Q1,Q2\nAnn,{code},{code}").exam.paper_count() == 1
+  expect load("student;Q1;Q2\nAnn;\"a, b\nc, d\ne, f\nf, g\";b").exam.paper_count() == 1
+}
