@@ -53,3 +53,36 @@ test "answers of several lines can't be mistaken for rows with another separator
   expect load("student,Q1,Q2\nAnn,{code},{code}").exam.paper_count() == 1
   expect load("student;Q1;Q2\nAnn;\"a, b\nc, d\ne, f\nf, g\";b").exam.paper_count() == 1
 }
+
+table Mark  | text: Str {
+  comma     | ","
+  semicolon | ";"
+  tab       | "\t"
+  bar       | "|"
+  quote     | "\""
+}
+
+// An answer that repeats a line with some punctuation in it, as code, a list or a table does.
+data Written { marks: [Mark; 2], lines: Lines }
+type Lines = Int where 0 <= it <= 8
+
+fn Written.text(self) -> Text {
+  List.filled(@lines, "a{@marks[0].text}b{@marks[1].text}c").join("\n")
+}
+
+test "whatever a spreadsheet's cells hold, they load as they were written" (
+  first: [Written; 2],
+  rest: List<[Written; 2]>,
+) {
+  var table = csv.Writer.for_programs(each(',', ';', '\t', '|'))
+  table.write_row(["student", "Q1", "Q2"])
+  papers = [first] + rest
+  for at, [one, other] in papers { table.write_row(["Doe, J{at}", one.text(), other.text()]) }
+
+  exam = load(table.take_text()).exam
+  expect exam.paper_count() == papers.size
+  for at, written in papers {
+    expect exam.outcome(at).student == "Doe, J{at}"
+    expect exam.questions.map(part => part.answers[at].text) == written.map(cell => cell.text())
+  }
+}
