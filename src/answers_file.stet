@@ -6,6 +6,7 @@ import ./question { Deduction, Question }
 import ./rubric_file { Problem, Section }
 
 const student_column = "student"
+const separators: List<csv.Separator> = [',', ';', '\t', '|']
 
 // `unused_columns` are reported, since one may be a question that the rubric left out.
 pub data Loaded { exam: Exam, unused_columns: List<Text> }
@@ -18,7 +19,7 @@ pub fn parse(text: Str, sections: [Section], seed: u32) -> Loaded {
 }
 
 fn read_exam(text: Str, sections: [Section], seed: u32) -> Loaded {
-  var reader = csv.named_reader(text, csv.guess_separator(text))
+  var reader = csv.named_reader(text, find_separator(text, sections))
   headings = copy reader.names
   student_at = find_column(headings, student_column)
   answers_at = sections.map(section => find_column(headings, section.name))
@@ -51,6 +52,23 @@ fn read_exam(text: Str, sections: [Section], seed: u32) -> Loaded {
   }
 
   Loaded { exam: assemble(papers, sections, seed), unused_columns }
+}
+
+// The separator that finds the most of the wanted columns. Only the headings are looked at, since
+// the lines of an answer can pass for rows with another separator.
+fn find_separator(text: Str, sections: [Section]) -> csv.Separator {
+  var wanted = Set.of(sections.map(section => unicode.name_key(section.name)))
+  wanted.add(student_column)
+  separators.max_by(separator => count_headings(text, separator, wanted))
+    else panic("there are some")
+}
+
+fn count_headings(text: Str, separator: csv.Separator, wanted: Set<Text>) -> Size {
+  var reader = csv.reader(text, separator)
+
+  // Quoted headings can't be read with the wrong separator.
+  _ = reader.next() catch _ { return 0 }
+  reader.row.count(heading => wanted.has(unicode.name_key(heading)))
 }
 
 fn find_column(headings: [Text], name: Str) -> Size {

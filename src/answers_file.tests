@@ -37,6 +37,13 @@ test "mistakes are explained" {
   expect problem_in("student,Q1,Q2\nAnn,a,b\nBo,c,d,e").contains("line 3")
 }
 
+test "a missing column is named whatever the separator is" {
+  separator = each(";", "\t", "|")
+  expect problem_in("name,Q1,Q2\nAnn,a,b".replace(",", separator)) == "no column is called student"
+  expect problem_in("student,Q1\nAnn,a".replace(",", separator)) == "no column is called Q2"
+  expect problem_in("") == "no column is called student"
+}
+
 test "the names can't be loaded as the answers to a question" {
   expect parse("student,Q1\nAnn,a", rubric_file.parse("Student (1)"), 7) fails Problem {
     message: "a question can't be called student",
