@@ -197,6 +197,12 @@ test "a split brings back the answers that carried the deduction, before any new
   expect desk.press("3\r").contains("Answer 5 (new)") and desk.scores(0)[..4] == [2, 3, 1, 1]
 }
 
+test "splitting no credit doesn't give full marks to the blank answer on the screen" {
+  var desk = Desk.with_answers("student,Q1,Q2\nAnn,,x\nBo,,x")
+  expect desk.press("\r{split_keys}").contains("0 [x]  -1 Hazy")
+  expect desk.press(right).contains("Answer 2 (new)")
+}
+
 test "a check whose answer is sent back becomes that answer's second look" {
   var desk = at_check()
   screen = desk.press("1{split_keys}")
