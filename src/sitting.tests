@@ -299,7 +299,9 @@ fn split(edit desk: Desk, edit model: Model, choice: Size, first: Int, second: I
     _ = answer.carried.swap_remove(id)
   }
 
-  _ = model.ticks.swap_remove(id)
+  here = part.answers[shown.paper]
+  is_first_half_kept = id == 0 and here.stage is :new and here.text.is_empty()
+  if not is_first_half_kept { _ = model.ticks.swap_remove(id) }
   if shown.is_check and part.answers[shown.paper].stage is :second_look {
     model.arrive(frame)
     expect model.shown == OnScreen { ..shown, is_check: false }
@@ -362,6 +364,11 @@ fn take_step(edit desk: Desk, edit model: Model, step: Step) {
       desk = Desk.resume()
       (model.shown, model.ticks) = (none, Set())
     }
+  }
+
+  // Only the teacher's own ticking takes an answer away from the ticks that it opens with.
+  if not has_unconfirmed_ticks and step is :reprice(_, _) | :split(_, _, _) | :add(_) {
+    expect model.ticks == model.opening_ticks() and not desk.sitting.app.has_unconfirmed_ticks()
   }
 
   // A written file lasts for just as long as it's right.
@@ -561,4 +568,17 @@ test "a release leaves just what it would in a new folder, whatever was released
   }
 
   expect feedback_after_release() == wanted
+}
+
+test "a change to the rubric on any answer that hasn't been touched agrees with the model" {
+  set_time_limit(120s)
+  var desk = Desk.load(sample(7)), model = Model.new()
+
+  // This opens the first question, and goes on through each of its answers.
+  for _ in 0..=each(0..class_size) { take_step(edit desk, edit model, :confirm) }
+  if each(false, true) { take_step(edit desk, edit model, :move(:left)) }
+
+  id = Small(each(0..3))
+  take_step(edit desk, edit model, each(Step.split(id, 1, 4), :reprice(id, 0), :add(1)))
+  take_step(edit desk, edit model, :confirm)
 }
