@@ -261,7 +261,9 @@ pub fn App.submit_form(edit self) {
 fn App.after_split(edit self, id: Size, paper: Size) {
   waiting = @question().sent_back_count().with_noun("answer is", "answers are")
   @notice = "{waiting} waiting for a second look."
-  _ = @ticked.swap_remove(id)
+
+  // The teacher chooses between the halves, except that a new blank answer starts with the first.
+  if not @opening_ticks().has(id) { _ = @ticked.swap_remove(id) }
 
   // If it was a check and has just been sent back, it has no mark left to compare with.
   if @paper() != paper { @go_to(@position_of(paper)) }

@@ -367,7 +367,8 @@ fn take_step(edit desk: Desk, edit model: Model, step: Step) {
   }
 
   // Only the teacher's own ticking takes an answer away from the ticks that it opens with.
-  if not has_unconfirmed_ticks and step is :reprice(_, _) | :split(_, _, _) | :add(_) {
+  was_untouched = model.shown is not none and not has_unconfirmed_ticks
+  if was_untouched and step is :reprice(_, _) | :split(_, _, _) | :add(_) {
     expect model.ticks == model.opening_ticks() and not desk.sitting.app.has_unconfirmed_ticks()
   }
 
