@@ -53,6 +53,8 @@ pub fn save(folder: Path, was: Exam, now: Exam, edit expected: Expected) -> Size
     any io.save(_, contents) returned _ { contents == now.encode().bytes }
   }
 
+  claim never uses files except [files.read, withdraw, io.save]
+
   refuse_if_replaced(folder, edit expected)
   withdrawn = withdraw(feedback_folder(folder), was, now)
   expected.tried = now.encode().into_bytes()
