@@ -4,7 +4,9 @@
 - **What about a total that was released before a change?** The spec only says that none is released while a paper is partly unmarked. Here a change also deletes each written sheet that it makes wrong, so that a stale one can't be handed out. Copies made elsewhere are out of reach.
 - **Which mark counts when a consistency check disagrees?** Here the teacher chooses, and the first one stands until she does.
 - **Is a name that a student wrote inside an answer hidden?** Here it isn't, since answers are shown as they were written.
-- **May a split give a check away?** If the teacher splits a deduction while a check that carried it is on the screen, the spec has that answer sent back. Here it turns into its second look on the spot, so she can tell that it wasn't new, despite rule 5. The check still comes afterward.
+- **May a split give a check away?** If the teacher splits a deduction while a check that carried it is on the screen, the spec has that answer sent back. Here it turns into its second look on the spot, so she can tell that it wasn't new, despite rule 5. Any ticks that she hadn't confirmed are dropped. The check still comes afterward, and can come straight after that second look.
+- **What should a blank answer start with once "No credit" has been split?** Here a new one starts with the first half, whatever that now means and costs. One that was sent back starts with neither half, like any second look, so a bare Enter gives it full marks.
+- **Should opening a restored marks.json delete the sheets that no longer match it?** Here they stay until the next `f`, since they may be the only record of the later marks. Until then, feedback/ can hold a total for a paper that's unmarked, despite rule 3. If a student's name or row was changed by hand, `f` leaves their old sheet too.
 
 ## Rules that must always hold
 1. Answers to one question with the same deductions get the same whole-number score, between zero and the maximum, whenever they were marked.
@@ -30,6 +32,6 @@
 - If marks.json is changed or replaced while `mark` has it open, that sitting saves nothing and writes no feedback. Leave it with Ctrl-C to keep the file, or move the file away to keep the sitting's marks.
 - A paper that isn't fully marked has no sheet, and its row in totals.csv says "withheld" and has no scores.
 - The sheets and totals.csv belong to the program, which replaces or deletes them even if they were edited. It leaves other files in feedback/ alone.
-- If marks.json is replaced by hand, sheets that were written from the old one can stay until the next `f`. That replaces or deletes the sheet of each student who has the same name and row as before.
+- If feedback/ can't be read, or is a link that leads out of the exam's folder, nothing is saved until that's mended, since outdated sheets couldn't be removed.
 - If a sheet can't be written or removed, the screen names the folder and not the file, which has a student's name.
 - The screen shows the first four rows of a prompt, and a sheet has all of it.
