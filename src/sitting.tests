@@ -583,3 +583,63 @@ test "a change to the rubric on any answer that hasn't been touched agrees with 
   take_step(edit desk, edit model, each(Step.split(id, 1, 4), :reprice(id, 0), :add(1)))
   take_step(edit desk, edit model, :confirm)
 }
+
+// A new exam with these answers to one question, which is worth 4.
+fn Desk.with_answers(texts: [Str]) -> Desk {
+  rows = List.filled_by(texts.size, paper => "Pupil{paper},{texts[paper]}\n")
+  sections = rubric_file.parse("Q1 (4) Why?\n-2 No density")
+  Desk.load(answers_file.parse("student,Q1\n{rows.join("")}", sections, 7).exam)
+}
+
+// Types the keys, and returns the text on the screen.
+fn Desk.read(edit self, keys: Str) -> Text { @press(keys).text() }
+
+// The saved scores of the first question, from the lowest.
+fn saved_scores() -> List<Int> {
+  part = folder.open(exam_folder).exam.questions[0]
+  List.filled_by(part.answers.size, paper => part.score(paper)).filter_map(it => it).sorted()
+}
+
+fn written_sheets() -> List<Text> {
+  written_feedback().filter_map((name, text) => if name == "totals.csv" { none } else { text })
+}
+
+test "splitting no credit asks only for the other half, and leaves blank answers with nothing" {
+  var desk = Desk.with_answers(["", ""])
+  expect desk.read("\r\rs").count("Fault") == 1
+  screen = desk.read("Off topic\r2\r\r")
+  for row in ["0 [x]  -4 No credit", "1 [ ]  -2 No density", "2 [ ]  -2 Off topic"] {
+    expect screen.contains(row)
+  }
+
+  expect desk.read("\r").contains("(second look)")
+  expect desk.read("\rf").contains("Wrote 2 sheets") and saved_scores() == [0, 0]
+  expect written_sheets().count(sheet => sheet.contains("0/4") and sheet.contains("No credit")) == 2
+}
+
+test "a written answer that's sent back by a split of no credit opens with nothing ticked" {
+  var desk = Desk.with_answers(["one", "two"])
+  expect desk.read("\r0\r1\r\r00sOff topic\r3\r\r").contains("1 answer is waiting")
+  screen = desk.read("")
+  expect screen.contains("Answer 1 (second look)") and not screen.contains("[x]")
+  expect desk.read("2\r").contains("Q1 is finished") and saved_scores() == [1, 2]
+}
+
+test "a blank answer that's sent back by any split opens with no credit, which can be unticked" {
+  var desk = Desk.with_answers([""])
+  _ = desk.press("\r01\r")
+  expect saved_scores() == [2]
+  screen = desk.read("\r11s\x15Vague\r1\r\rWrong\r2\r\r")
+  expect screen.contains("(second look)") and screen.contains("0 [x]") and screen.count("[x]") == 1
+
+  (keys, score) = each(("\r", 0), ("0\r", 4))
+  _ = desk.press(keys)
+  expect saved_scores() == [score]
+}
+
+test "no credit can't be repriced" {
+  var desk = Desk.with_answers(["", ""])
+  screen = desk.read("\r\rr")
+  expect screen.contains("can't be repriced") and not screen.contains("New cost")
+  expect saved_scores() == [0]
+}
