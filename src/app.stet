@@ -33,6 +33,8 @@ pub type App {
   // Why the latest changes aren't on the disk.
   pub save_error: Text? = none,
 }
+  // Whatever the teacher does, key 0 is "No credit" and costs the question's maximum.
+  claim every part in @exam.questions { part.offers_no_credit() }
 
 // The exam never changes without a new revision, which is what gets it saved. Only a save may take
 // down the warning that one has failed.
@@ -105,6 +107,11 @@ fn App.go_to(edit self, position: Size) {
 
   // An answer comes back with its own deductions ticked, and a check with none of them.
   claim @shows_opening_ticks()
+
+  // Enter can't give points to a blank answer that's waiting, unless she changes its ticks.
+  claim if @question().answers[@paper()].is_waiting_blank() {
+    @question().deserved(@ticked) == 0
+  }
 
   @screen = :marking
   @position = position

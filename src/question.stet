@@ -7,6 +7,10 @@ pub type Points = Size
 // `fault` is the short name that the teacher picks it by, and `comment` is for the student.
 pub data Deduction { fault: Text, cost: Points, comment: Text = "" }
 
+// The deduction that every question begins with.
+pub const no_credit_id: Size = 0
+const no_credit_fault = "No credit"
+
 // `sent_back` holds the faults that the answer carried before they were split.
 pub type Status = unseen | sent_back(List<Text>) | marked
 
@@ -22,6 +26,8 @@ pub data Answer {
 }
 
 pub fn Answer.is_marked(self) -> Bool { @status is :marked }
+
+pub fn Answer.is_waiting_blank(self) -> Bool { @text.is_empty() and not @is_marked() }
 
 // There's nothing to such an answer but its text.
 pub spec fn is_new(answer: Answer) -> Bool {
@@ -54,6 +60,12 @@ pub fn Question.new(
   claim every paper, answer in result.answers { is_new(answer) and answer.text == texts[paper] }
 
   Question { name, prompt, maximum, deductions, answers: texts.map(text => Answer { text }) }
+}
+
+pub fn Question.offers_no_credit(self) -> Bool {
+  @deductions.get(no_credit_id) is some(first)
+    and first.fault == no_credit_fault
+    and first.cost == @maximum
 }
 
 pub fn Question.waiting_count(self) -> Size { @answers.count(answer => not answer.is_marked()) }

@@ -118,6 +118,8 @@ data ModelAnswer {
   has_agreed: Bool? = none,
 }
 
+fn ModelAnswer.is_waiting_blank(self) -> Bool { @text.is_empty() and @stage is not :marked }
+
 data ModelQuestion {
   name: Text,
   prompt: Text,
@@ -222,7 +224,7 @@ fn Model.opening_ticks(self) -> Set<Size> {
   shown = @shown else return Set()
   answer = @questions[shown.number].answers[shown.paper]
   if shown.is_check { return Set() }
-  if answer.stage is :new and answer.text.is_empty() { Set.of([0]) } else { answer.carried }
+  if answer.is_waiting_blank() { answer.carried.union(Set.of([0])) } else { answer.carried }
 }
 
 // Follows the program to whatever it has moved on to.
@@ -291,17 +293,22 @@ fn split(edit desk: Desk, edit model: Model, choice: Size, first: Int, second: I
   count = part.faults.size
   if count == max_faults { return }
   id = choice % count
-  frame = desk.press("{id}{id}s\x15One {count}\r{first}\r\rOther {count}\r{second}\rSee {count}.\r")
-  part.faults[id] = Fault { ..part.faults[id], name: "One {count}", cost: first }
+  was_carried = part.answers[shown.paper].carried.has(id)
+  first_keys = if id == 0 { "" } else { "\x15One {count}\r{first}\r\r" }
+  frame = desk.press("{id}{id}s{first_keys}Other {count}\r{second}\rSee {count}.\r")
+  if id != 0 {
+    part.faults[id] = Fault { ..part.faults[id], name: "One {count}", cost: first }
+  }
+
   part.faults.push(Fault { name: "Other {count}", cost: second, comment: "See {count}." })
   for edit answer in part.answers {
     if answer.carried.has(id) { answer.stage = :second_look }
     _ = answer.carried.swap_remove(id)
   }
 
-  here = part.answers[shown.paper]
-  is_first_half_kept = id == 0 and here.stage is :new and here.text.is_empty()
-  if not is_first_half_kept { _ = model.ticks.swap_remove(id) }
+  is_waiting_blank = part.answers[shown.paper].is_waiting_blank()
+  if id != 0 or not is_waiting_blank { _ = model.ticks.swap_remove(id) }
+  if was_carried and is_waiting_blank { model.ticks.add(0) }
   if shown.is_check and part.answers[shown.paper].stage is :second_look {
     model.arrive(frame)
     expect model.shown == OnScreen { ..shown, is_check: false }
@@ -337,8 +344,11 @@ fn take_step(edit desk: Desk, edit model: Model, step: Step) {
     :reprice(choice, cost) => if model.shown is some(shown) {
       edit faults = model.questions[shown.number].faults
       id = choice % faults.size
-      _ = desk.press("{id}{id}r{cost}\r")
-      faults[id].cost = cost
+      expect desk.read("{id}{id}r").contains("can't be repriced") == (id == 0)
+      if id != 0 {
+        _ = desk.press("{cost}\r")
+        faults[id].cost = cost
+      }
     }
     :split(choice, first, second) => split(edit desk, edit model, choice, first, second)
     :add(cost) => if model.shown is some(shown) {
@@ -642,4 +652,43 @@ test "no credit can't be repriced" {
   screen = desk.read("\r\rr")
   expect screen.contains("can't be repriced") and not screen.contains("New cost")
   expect saved_scores() == [0]
+}
+
+// Confirms whatever comes up until the question is finished.
+fn expect_enter_to_give_blanks_nothing(edit desk: Desk) {
+  before = copy desk.sitting.app.question().answers
+  while desk.sitting.app.question().waiting_count() > 0 { _ = desk.press("\r") }
+
+  after = folder.open(exam_folder).exam.questions[0]
+  for paper, answer in before {
+    if answer.text.is_empty() and not answer.is_marked() { expect after.score(paper) == 0 }
+  }
+}
+
+// Each mark is a deduction to tick in place of no credit.
+type Marks = List<Small> where it.size <= 3
+type RubricChanges = List<(Small, Small, Bool)> where it.size <= 4
+
+test "however the rubric was changed, Enter alone gives a waiting blank answer no points" (
+  marks: Marks,
+  steps_back: Small,
+  changes: RubricChanges,
+) {
+  set_time_limit(120s)
+  var desk = Desk.with_answers(["", "", "", ""])
+  _ = desk.press("\r")
+  for id in marks { _ = desk.press("0{id}\r") }
+  _ = desk.press(Move.left.key.repeat(steps_back))
+
+  for (id, cost, is_split) in changes {
+    _ = desk.press("{id}{id}{if is_split { "s" } else { "r" }}")
+
+    // This fills in whichever fields the form has.
+    for at in 0..desk.read("").count("Fault") { _ = desk.press("\x15Half {at}\r{cost}\r\r") }
+
+    if desk.read("").contains("New cost") { _ = desk.press("{cost}\r") }
+    expect desk.sitting.app.form is none
+  }
+
+  expect_enter_to_give_blanks_nothing(edit desk)
 }
