@@ -5,16 +5,16 @@
 - **Which mark counts when a consistency check disagrees?** Here the teacher chooses, and the first one stands until she does.
 - **Is a name that a student wrote inside an answer hidden?** Here it isn't, since answers are shown as they were written.
 - **May a split give a check away?** If the teacher splits a deduction while a check that carried it is on the screen, the spec has that answer sent back. Here it turns into its second look on the spot, so she can tell that it wasn't new, despite rule 5. Any ticks that she hadn't confirmed are dropped. The check still comes afterward, and can come straight after that second look.
-- **What should a blank answer start with once "No credit" has been split?** Here a new one starts with the first half, whatever that now means and costs. One that was sent back starts with neither half, like any second look, so a bare Enter gives it full marks.
 - **Should opening a restored marks.json delete the sheets that no longer match it?** Here they stay until the next `f`, since they may be the only record of the later marks. Until then, feedback/ can hold a total for a paper that's unmarked, despite rule 3. If a student's name or row was changed by hand, `f` leaves their old sheet too.
 
 ## Rules that must always hold
 1. Answers to one question with the same deductions get the same whole-number score, between zero and the maximum, whenever they were marked.
-2. Splitting a deduction sends back exactly the answers that carried it, and they keep their other deductions.
+2. Splitting a deduction sends back exactly the answers that carried it, key 0 included, and they keep their other deductions.
 3. No total is released while part of that paper is unmarked, and a released total is the sum of that paper's current scores.
 4. I never see a student's name while I mark.
 5. I can't tell a consistency check from a new answer, and a check never changes a mark unless I say so.
 6. A mark that I've confirmed is never lost without my being told, even if the power fails.
+7. Pressing only Enter never gives points to a blank answer that's waiting.
 
 ## Other rules
 - Two students can't have the same name, ignoring case. Columns that the rubric doesn't name are reported and left out, and empty rows are skipped.
@@ -23,9 +23,9 @@
 - Only one `mark` can have a folder open.
 - Each question's answers come in their own shuffled order, which stays the same between sittings. Those that were sent back come first, and any that were skipped come round again.
 - Finishing a question stops at the overview.
-- A new blank answer starts with "No credit" ticked, and still has to be confirmed. If that deduction has been split, it starts with the first half.
+- A blank answer that's waiting, whether new or sent back by any split, opens with key 0 ticked, along with any deductions that it kept. I can untick it, and still have to confirm it.
 - Ticks don't count until Enter. Leaving an answer with unconfirmed ticks is refused, but Ctrl-C drops them.
-- The first half of a split keeps the old key, and the second gets the next free one. A second look may choose either, both or neither. A split can't be undone.
+- The first half of a split keeps the old key, and the second gets the next free one. "No credit" is its own first half. A second look may choose either, both or neither. A split can't be undone.
 - Each question has a check for every 30 students, rounded up, and none in a class of one or two. Answers from the first third of the queue return in the second half, and blank ones never do.
 - A check is left out if its answer is unmarked when its turn comes. It agrees only if the deductions are the same, whatever the score.
 - If a save fails, the screen says so, it's tried again every two seconds, and `q` is refused. Leaving with unsaved marks exits with 1.

@@ -90,7 +90,7 @@ fn tidy(answer: Str) -> Text {
 fn assemble(papers: [Paper], sections: [Section], seed: u32) -> Exam {
   var questions = List<Question>()
   for number, section in sections {
-    var deductions: List<Deduction> = [Deduction { fault: "No credit", cost: section.maximum }]
+    var deductions: List<Deduction> = [question.no_credit(section.maximum)]
     deductions.extend(section.deductions)
     texts = papers.map(paper => paper.answers[number])
     questions.push(Question.new(section.name, section.prompt, section.maximum, deductions, texts))

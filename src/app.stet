@@ -2,7 +2,7 @@
 // screen or the disk.
 import ./exam { Change, Exam }
 import ./form { Fields, Form }
-import ./question { Answer, Question }
+import ./question { Answer, Question, no_credit_id }
 import ./queue { Queue }
 
 // `comparing` follows a consistency check that differed from this paper's mark.
@@ -109,9 +109,7 @@ fn App.go_to(edit self, position: Size) {
   claim @shows_opening_ticks()
 
   // Enter can't give points to a blank answer that's waiting, unless she changes its ticks.
-  claim if @question().answers[@paper()].is_waiting_blank() {
-    @question().deserved(@ticked) == 0
-  }
+  claim if @question().answers[@paper()].is_waiting_blank() { @question().deserved(@ticked) == 0 }
 
   @screen = :marking
   @position = position
@@ -120,13 +118,10 @@ fn App.go_to(edit self, position: Size) {
 
 spec fn App.shows_opening_ticks(self) -> Bool {
   stored = @question().answers[@paper()]
-  is_new = @due_check() is not none or stored.status is :unseen
-  if is_new and stored.text.is_empty() {
-    @ticked == Set.of([0])
-  } else if @due_check() is not none {
-    @ticked.is_empty()
-  } else {
-    @ticked == stored.carried
+  is_check = @due_check() is not none
+  has_no_credit = stored.text.is_empty() and (is_check or stored.status is not :marked)
+  every id: Size {
+    @ticked.has(id) == ((id == 0 and has_no_credit) or (not is_check and stored.carried.has(id)))
   }
 }
 
@@ -158,10 +153,12 @@ pub fn App.go_back(edit self) {
 
 // Marking
 
-// A new answer that's blank starts with "No credit", so that Enter can't give it full marks.
+// A blank answer that's waiting starts with "No credit", so that Enter can't give it points.
 fn App.opening_ticks(self) -> Set<Size> {
   answer = @answer()
-  if answer.status is :unseen and answer.text.is_empty() { Set.of([0]) } else { answer.carried }
+  var ticks = answer.carried
+  if answer.is_waiting_blank() { ticks.add(no_credit_id) }
+  ticks
 }
 
 pub fn App.has_unconfirmed_ticks(self) -> Bool { @ticked != @opening_ticks() }
@@ -227,10 +224,18 @@ fn App.advance(edit self) {
 
 // Changing the rubric
 
-pub fn App.start_reprice(edit self) { @open_form(:reprice(@selected_deduction, "")) }
+pub fn App.start_reprice(edit self) {
+  if @selected_deduction == no_credit_id {
+    @notice = "“No credit” can't be repriced. It always costs the question's maximum."
+  } else {
+    @open_form(:reprice(@selected_deduction, ""))
+  }
+}
 
 pub fn App.start_split(edit self) {
   whole = @question().deductions[@selected_deduction]
+  if @selected_deduction == no_credit_id { return @open_form(:split_no_credit(whole, Fields {})) }
+
   first = Fields { fault: whole.fault, comment: whole.comment }
   @open_form(:split(@selected_deduction, first, Fields {}))
 }
@@ -254,23 +259,28 @@ pub fn App.submit_form(edit self) {
   }
 
   paper = @paper()
+  carried = @question().answers[paper].carried
   @apply(change)
   @form = none
   match typed {
     :reprice(id, _) =>
       @notice = "Regraded {@question().carriers(id).with_noun("answer", "answers")}."
-    :split(id, _, _) => @after_split(id, paper)
+    :split(id, _, _) => @after_split(id, paper, carried)
+    :split_no_credit(_, _) => @after_split(no_credit_id, paper, carried)
     :add(_) => @selected_deduction = @question().deductions.size - 1
   }
 }
 
-// `paper` is the one that was on the screen, and it stays there.
-fn App.after_split(edit self, id: Size, paper: Size) {
+// `paper` is the one that was on the screen, and it stays there. `carried` is what it carried
+// before.
+fn App.after_split(edit self, id: Size, paper: Size, carried: Set<Size>) {
   waiting = @question().sent_back_count().with_noun("answer is", "answers are")
   @notice = "{waiting} waiting for a second look."
 
-  // The teacher chooses between the halves, except that a new blank answer starts with the first.
+  // The teacher chooses between the halves, except that a waiting blank answer keeps "No credit",
+  // and one that has just been sent back gets it.
   if not @opening_ticks().has(id) { _ = @ticked.swap_remove(id) }
+  if carried.has(id) and @answer().is_waiting_blank() { @ticked.add(no_credit_id) }
 
   // If it was a check and has just been sent back, it has no mark left to compare with.
   if @paper() != paper { @go_to(@position_of(paper)) }

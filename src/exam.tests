@@ -1,11 +1,11 @@
-// Two students, and two questions out of 5 and 3, each with one deduction that costs 2.
+// Two students, and two questions out of 5 and 3, whose deduction 1 costs 2.
 fn sample() -> Exam {
-  deductions = [Deduction { fault: "vague", cost: 2 }]
+  vague = Deduction { fault: "vague", cost: 2 }
   Exam.new(
     ["Ann", "Bo"],
     [
-      Question.new("Q1", "", 5, deductions, ["a1", "b1"]),
-      Question.new("Q2", "", 3, deductions, ["a2", "b2"]),
+      Question.new("Q1", "", 5, [question.no_credit(5), vague], ["a1", "b1"]),
+      Question.new("Q2", "", 3, [question.no_credit(3), vague], ["a2", "b2"]),
     ],
     seed: 7,
   )
@@ -13,7 +13,7 @@ fn sample() -> Exam {
 
 fn with_ann_marked() -> Exam {
   var exam = sample()
-  exam.apply(0, :mark(0, Set.of([0])))
+  exam.apply(0, :mark(0, Set.of([1])))
   exam.apply(1, :mark(0, Set()))
   exam.apply(0, :mark(1, Set()))
   exam
@@ -28,14 +28,14 @@ test "only a paper that's fully marked has a total" {
 
 test "a total follows a new price" {
   var exam = with_ann_marked()
-  exam.apply(0, :reprice(0, 1))
+  exam.apply(0, :reprice(1, 1))
   expect exam.outcome(0).grade?.total == 7
 }
 
 test "a split withholds a total until the answer has had its second look" {
   var exam = with_ann_marked()
-  exam.apply(0, :split(0, Deduction { fault: "a", cost: 1 }, Deduction { fault: "b", cost: 4 }))
+  exam.apply(0, :split(1, Deduction { fault: "a", cost: 1 }, Deduction { fault: "b", cost: 4 }))
   expect exam.outcome(0).grade is none and exam.finished_count() == 0
-  exam.apply(0, :mark(0, Set.of([1])))
+  exam.apply(0, :mark(0, Set.of([2])))
   expect exam.outcome(0).grade?.total == 4
 }

@@ -1,7 +1,7 @@
 // What the teacher has typed so far to change the rubric.
 import unicode
 import ./exam { Change }
-import ./question { Deduction, Points }
+import ./question { Deduction, Points, no_credit_id }
 import ./rubric_file { Problem, parse_points }
 
 pub data Fields { fault: Text = "", cost: Text = "", comment: Text = "" }
@@ -10,19 +10,27 @@ pub data Fields { fault: Text = "", cost: Text = "", comment: Text = "" }
 pub type Form =
   | reprice(id: Size, cost: Text)
   | split(id: Size, first: Fields, second: Fields)
+  | split_no_credit(whole: Deduction, other: Fields)
   | add(Fields)
 
 pub fn Form.change(self) -> Change {
   match self {
     :reprice(id, cost) => :reprice(id, read_cost(cost))
     :split(id, first, second) => {
-      if unicode.name_key(first.fault) == unicode.name_key(second.fault) {
-        fail Problem { message: "Give each half its own fault." }
-      }
-
+      refuse_same_fault(first.fault, second.fault)
       :split(id, first.deduction(), second.deduction())
     }
+    :split_no_credit(whole, other) => {
+      refuse_same_fault(whole.fault, other.fault)
+      :split(no_credit_id, whole, other.deduction())
+    }
     :add(fields) => :add(fields.deduction())
+  }
+}
+
+fn refuse_same_fault(first: Str, second: Str) {
+  if unicode.name_key(first) == unicode.name_key(second) {
+    fail Problem { message: "Give each half its own fault." }
   }
 }
 

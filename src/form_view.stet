@@ -3,6 +3,7 @@ import extra/term_ui as ui
 import extra/tui { Style }
 import ./app { App }
 import ./form { Fields }
+import ./question { no_credit_id }
 
 pub fn show(edit app: App) {
   claim app.follows(old app)
@@ -12,6 +13,7 @@ pub fn show(edit app: App) {
   title = match form {
     :reprice(id, _) => "Reprice: {part.deductions[id].fault}"
     :split(id, _, _) => "Split: {part.deductions[id].fault}"
+    :split_no_credit(whole, _) => "Split: {whole.fault}"
     :add(_) => "New deduction"
   }
 
@@ -30,6 +32,14 @@ pub fn show(edit app: App) {
         if deduction_fields("first", edit first) { ui.focus("second fault") }
         ui.separator()
         is_submitted = deduction_fields("second", edit second)
+      }
+      :split_no_credit(whole, other) => {
+        ui.text(
+          "It still costs {whole.cost}. This sends back {answers(part.carriers(no_credit_id))}."
+        )
+        ui.separator()
+        ui.label("The other half")
+        is_submitted = deduction_fields("second", edit other)
       }
       :add(fields) => is_submitted = deduction_fields("new", edit fields)
     }

@@ -11,6 +11,10 @@ pub data Deduction { fault: Text, cost: Points, comment: Text = "" }
 pub const no_credit_id: Size = 0
 const no_credit_fault = "No credit"
 
+pub fn no_credit(maximum: Points) -> Deduction {
+  Deduction { fault: no_credit_fault, cost: maximum }
+}
+
 // `sent_back` holds the faults that the answer carried before they were split.
 pub type Status = unseen | sent_back(List<Text>) | marked
 
@@ -199,7 +203,7 @@ spec fn keeps_other_deductions(before: Question, after: Question, id: Size) -> B
 
 // Every answer that carries the deduction is regraded by this, and stays marked.
 pub fn Question.reprice(edit self, id: Size, cost: Points) {
-  require id < @deductions.size
+  require id < @deductions.size, id != no_credit_id
   claim is_reprice(old self, self, id, cost)
 
   @deductions[id].cost = cost
@@ -241,9 +245,9 @@ pub spec fn is_split(
 }
 
 // The first half takes the old deduction's place and the second goes last, so that no other
-// deduction changes its key.
+// deduction changes its key. "No credit" is its own first half.
 pub fn Question.split(edit self, id: Size, first: Deduction, second: Deduction) {
-  require id < @deductions.size
+  require id < @deductions.size, id != no_credit_id or first == @deductions[id]
   claim is_split(old self, self, id, first, second)
 
   // Nobody is charged for either half until the teacher has chosen it for them.

@@ -63,7 +63,7 @@ test "a split sends back only the answers that carried the deduction" {
 test "an answer that's split twice before its second look remembers both faults" {
   var question = marked_sample()
   question.split(1, half, half)
-  question.split(0, half, half)
+  question.split(0, question.deductions[0], half)
   expect question.answers.map(answer => answer.status)
     == [:sent_back(["fault 2", "fault 1"]), :sent_back(["fault 1"]), :sent_back(["fault 2"])]
 }

@@ -178,6 +178,7 @@ test "a form refuses a mistake, and Esc leaves the rubric alone" {
     ("r1.5\r", "whole number"),
     ("n\r1\r\r", "Name the fault."),
     ("s\r1\r\rvague\r1\r\r", "its own fault"),
+    ("00sno credit\r1\r\r", "its own fault"),
   )
   expect desk.press("\r1{keys}").contains(problem)
   expect desk.press(escape).contains("Score 4/5") and desk.app.revision == 0
@@ -199,7 +200,7 @@ test "a split brings back the answers that carried the deduction, before any new
 
 test "splitting no credit doesn't give full marks to the blank answer on the screen" {
   var desk = Desk.with_answers("student,Q1,Q2\nAnn,,x\nBo,,x")
-  expect desk.press("\r{split_keys}").contains("0 [x]  -1 Hazy")
+  expect desk.press("\rsHazy\r1\r\r").contains("0 [x]  -5 No credit")
   expect desk.press(right).contains("Answer 2 (new)")
 }
 
@@ -210,16 +211,17 @@ test "a check whose answer is sent back becomes that answer's second look" {
 }
 
 // What a teacher might do to find out whether an answer is a check, short of confirming it.
-table Probe | keys: Str {
-  tick      | "1"
-  no_credit | "0"
-  space     | "\x1b[B "
-  scroll    | "\x1b[6~"
-  reprice   | "r3\r"
-  add       | "nMore\r1\r\r"
-  split     | "22s\x15Hazy\r1\r\rWrong\r4\r\r"
-  try_split | "11s\x1b"
-  quit      | "q"
+table Probe   | keys: Str {
+  tick        | "1"
+  no_credit   | "0"
+  space       | "\x1b[B "
+  scroll      | "\x1b[6~"
+  reprice     | "11r3\r"
+  try_reprice | "00r"
+  add         | "nMore\r1\r\r"
+  split       | "22s\x15Hazy\r1\r\rWrong\r4\r\r"
+  try_split   | "11s\x1b"
+  quit        | "q"
 }
 
 type ClassSize = Int where 3 <= it <= 35
