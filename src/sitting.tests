@@ -4,6 +4,7 @@ import io
 import system { FakeDisk }
 import extra/tui
 import ./answers_file
+import ./question { Deduction, Question }
 import ./rubric_file
 
 with Fs, Disk, FileInfo, FileControl = FakeDisk.new()
@@ -691,4 +692,29 @@ test "however the rubric was changed, Enter alone gives a waiting blank answer n
   }
 
   expect_enter_to_give_blanks_nothing(edit desk)
+}
+
+// An earlier version could save any fault and cost under key 0.
+fn Desk.with_old_key_0(texts: [Text], first: Deduction, marks: [Set<Size>]) -> Desk {
+  deductions = [
+    first,
+    Deduction { fault: "No density", cost: 2 },
+    Deduction { fault: "Vague", cost: 1 },
+  ]
+  var part = Question.new("Q1", "Why?", 4, deductions, texts)
+  for paper, carried in marks { part.mark(paper, carried) }
+  Desk.load(Exam.new(List.filled_by(texts.size, paper => "Pupil{paper}"), [part], 7))
+}
+
+test "an exam that was saved with key 0 changed keeps its scores, and has no credit again" {
+  fault = each("Off topic", "No credit")
+  var desk = Desk.with_old_key_0(["one", ""], Deduction { fault, cost: 1 }, [Set.of([0, 1])])
+  screen = desk.read("\r")
+  expect screen.contains("0 [x]  -4 No credit") and screen.contains("3 [ ]  -1 {fault}")
+  expect desk.read("\r").contains("Q1 is finished") and saved_scores() == [0, 1]
+
+  desk = Desk.resume()
+  expect desk.sitting.app.question().deductions.size == 4
+  _ = desk.press("\r33r0\r")
+  expect saved_scores() == [0, 2]
 }
