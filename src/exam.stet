@@ -20,7 +20,11 @@ Exam is Json { is_saved = true }
 
 pub fn Exam.encode(self) -> Text { json.encode(self) }
 
-pub fn Exam.decode(saved: [u8]) -> Exam { json.decode_saved<Exam>(saved) }
+pub fn Exam.decode(saved: [u8]) -> Exam {
+  claim if succeeds { every part in result.questions { part.offers_no_credit() } }
+
+  json.decode_saved<Exam>(saved)
+}
 
 pub fn Exam.new(take students: List<Text>, take questions: List<Question>, seed: u32) -> Exam {
   require students.size > 0 and questions.size > 0

@@ -718,3 +718,23 @@ test "an exam that was saved with key 0 changed keeps its scores, and has no cre
   _ = desk.press("\r33r0\r")
   expect saved_scores() == [0, 2]
 }
+
+type OldMarks = List<[Bool; 3]> where it.size <= 4
+
+test "whatever was saved under key 0, no score changes and Enter gives a waiting blank no points" (
+  is_renamed: Bool,
+  cost: u8,
+  old_marks: OldMarks,
+) {
+  first = Deduction { fault: if is_renamed { "Off topic" } else { "No credit" }, cost: cost % 7 }
+  ids: List<Size> = [0, 1, 2]
+  marks = old_marks.map(ticks => Set.of(ids.filter(id => ticks[id])))
+  var desk = Desk.with_old_key_0(["one", "", "two", "", ""], first, marks)
+  expect_enter_to_give_blanks_nothing(edit desk)
+
+  costs = [first.cost, 2, 1]
+  part = folder.open(exam_folder).exam.questions[0]
+  for paper, carried in marks {
+    expect part.score(paper) == max(4 - carried.keys().sum(id => costs[id]), 0)
+  }
+}
