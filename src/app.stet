@@ -45,6 +45,8 @@ pub spec fn App.follows(self, earlier: App) -> Bool {
 }
 
 pub fn App.new(take exam: Exam) -> App {
+  require every part in exam.questions { part.offers_no_credit() }
+
   queues = List.filled_by(exam.questions.size, number => {
     Queue.new(exam.questions[number], exam.seed, number)
   })

@@ -21,9 +21,13 @@ Exam is Json { is_saved = true }
 pub fn Exam.encode(self) -> Text { json.encode(self) }
 
 pub fn Exam.decode(saved: [u8]) -> Exam {
-  claim if succeeds { every part in result.questions { part.offers_no_credit() } }
+  claim if succeeds {
+    every part in result.questions { part.offers_no_credit() }
+  }
 
-  json.decode_saved<Exam>(saved)
+  var exam = json.decode_saved<Exam>(saved)
+  for edit part in exam.questions { part.restore_no_credit() }
+  exam
 }
 
 pub fn Exam.new(take students: List<Text>, take questions: List<Question>, seed: u32) -> Exam {

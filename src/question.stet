@@ -279,3 +279,29 @@ fn Answer.send_back(edit self, id: Size, fault: Str) {
   @status = :sent_back(faults)
   _ = @carried.swap_remove(id)
 }
+
+// Earlier versions let "No credit" be repriced or replaced. What they left under its key moves to
+// the next free one, and the answers that carried it still do.
+pub fn Question.restore_no_credit(edit self) {
+  require @deductions.size > 0
+  claim @offers_no_credit() and @answers.size == (old @answers).size
+  claim if (old self).offers_no_credit() { identical(self, old self) }
+
+  // Nobody's score changes, and nobody is sent back.
+  claim every paper, before in old @answers {
+    after = @answers[paper]
+    after.status == before.status
+      and @deserved(after.carried) == (old self).deserved(before.carried)
+  }
+
+  if @offers_no_credit() { return }
+
+  moved_id = @deductions.size
+  @deductions.push(replace(edit @deductions[no_credit_id], no_credit(@maximum)))
+  for edit answer in @answers {
+    if answer.carried.has(no_credit_id) {
+      _ = answer.carried.swap_remove(no_credit_id)
+      answer.carried.add(moved_id)
+    }
+  }
+}

@@ -658,7 +658,9 @@ test "no credit can't be repriced" {
 // Confirms whatever comes up until the question is finished.
 fn expect_enter_to_give_blanks_nothing(edit desk: Desk) {
   before = copy desk.sitting.app.question().answers
-  while desk.sitting.app.question().waiting_count() > 0 { _ = desk.press("\r") }
+  while desk.sitting.app.question().waiting_count() > 0 {
+    if desk.read("\r").contains("Consistency check") { _ = desk.press("k") }
+  }
 
   after = folder.open(exam_folder).exam.questions[0]
   for paper, answer in before {
