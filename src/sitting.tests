@@ -740,3 +740,38 @@ test "whatever was saved under key 0, no score changes and Enter gives a waiting
     expect part.score(paper) == max(4 - carried.keys().sum(id => costs[id]), 0)
   }
 }
+
+const stale_warning = "Some feedback doesn't match the marks. Press f to replace it."
+
+fn warns_on_opening() -> Bool {
+  var desk = Desk.resume()
+  desk.read("").contains(stale_warning)
+}
+
+test "feedback from before marks.json was restored is kept, with a warning, until f replaces it" {
+  var desk = Desk.with_answers(["one", "two"])
+  backup = io.read("exam/marks.json")
+  expect desk.read("\r\r\rf").contains("Wrote 2 sheets")
+  io.save("exam/marks.json", backup)
+
+  desk = Desk.resume()
+  expect desk.read("").contains(stale_warning) and written_feedback().size == 3
+  screen = desk.read("\r1\r1\r")
+  expect screen.contains("2 of 2 papers") and screen.contains(stale_warning)
+
+  desk = Desk.resume()
+  expect desk.read("").contains(stale_warning)
+  expect not desk.read("f").contains(stale_warning) and not warns_on_opening()
+  expect written_sheets().count(sheet => sheet.contains("Total: 2/4")) == 2
+}
+
+test "a sheet that was edited gets a warning, but a missing one or a file of her own doesn't" {
+  var desk = Desk.with_answers(["one", "two"])
+  expect desk.read("\r\r\rf").contains("Wrote 2 sheets")
+  io.remove("exam/feedback/01-pupil0.txt")
+  io.save("exam/feedback/notes.txt", "Hand these out on Monday.")
+  expect not warns_on_opening()
+
+  io.append_lines("exam/feedback/02-pupil1.txt", "Well done.\n")
+  expect warns_on_opening()
+}
