@@ -28,6 +28,8 @@ pub type Expected { seen: List<u8>, tried: List<u8> }
 pub data Opened { exam: Exam, expected: Expected }
 
 pub fn open(folder: Path) -> Opened {
+  claim never uses files except [files.read]
+
   seen = io.read(marks_file(folder))
   Opened { exam: Exam.decode(seen), expected: Expected { seen, tried: seen } }
 }

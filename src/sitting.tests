@@ -392,7 +392,7 @@ fn take_step(edit desk: Desk, edit model: Model, step: Step) {
 }
 
 fn expect_screen(screen: Str, model: Model) {
-  expect not screen.lower_ascii().contains("pupil")
+  expect not screen.lower_ascii().contains("pupil") and not screen.contains(stale_warning)
   expect model.find_answer(screen) == model.shown
   shown = model.shown else {
     expect screen.contains("{model.finished_count()} of {class_size} papers are fully marked")
@@ -774,4 +774,43 @@ test "a sheet that was edited gets a warning, but a missing one or a file of her
 
   io.append_lines("exam/feedback/02-pupil1.txt", "Well done.\n")
   expect warns_on_opening()
+}
+
+type Tampering = leave | delete | lengthen | alter
+
+// Each choice is for one of the files that are there.
+fn tamper_with_feedback(choices: [Tampering]) {
+  for at, name in written_feedback().keys() {
+    file: Path = "exam/feedback/{name}"
+    match choices[at] {
+      :leave => {}
+      :delete => io.remove(file)
+      :lengthen => io.append_lines(file, "Well done.\n")
+      :alter => io.save(file, io.read(file).upper_ascii())
+    }
+  }
+}
+
+test "opening touches nothing, and warns just when f would change or remove a file that's there" (
+  present: [Bool; 3],
+  marked: [Small; 2],
+  is_vague: [Bool; 2],
+  choices: [Tampering; 5]?,
+) {
+  exams = [0, 1].map(
+    at => partly_marked(present, marked[at], if is_vague[at] { Set.of([1]) } else { Set() })
+  )
+  _ = Desk.load(exams[0])
+  _ = feedback_after_release()
+  if choices is some(chosen) { tamper_with_feedback(chosen) }
+  for name in ["notes.txt", "09-visitor.txt"] { Fs.write_file("exam/feedback/{name}", "mine") }
+  io.save("exam/marks.json", exams[1].encode())
+  before = copy Fs.files
+
+  var desk = Desk.resume()
+  has_warning = desk.read("").contains(stale_warning)
+  expect Fs.files == before
+  expect not desk.read("f").contains(stale_warning)
+  expect has_warning == before.any((path, contents) => Fs.files.get(path) != contents)
+  expect not warns_on_opening()
 }
