@@ -5,7 +5,6 @@
 - **Which mark counts when a consistency check disagrees?** Here the teacher chooses, and the first one stands until she does.
 - **Is a name that a student wrote inside an answer hidden?** Here it isn't, since answers are shown as they were written.
 - **May a split give a check away?** If the teacher splits a deduction while a check that carried it is on the screen, the spec has that answer sent back. Here it turns into its second look on the spot, so she can tell that it wasn't new, despite rule 5. Any ticks that she hadn't confirmed are dropped. The check still comes afterward, and can come straight after that second look.
-- **Should opening a restored marks.json delete the sheets that no longer match it?** Here they stay until the next `f`, since they may be the only record of the later marks. Until then, feedback/ can hold a total for a paper that's unmarked, despite rule 3. If a student's name or row was changed by hand, `f` leaves their old sheet too.
 
 ## Rules that must always hold
 1. Answers to one question with the same deductions get the same whole-number score, between zero and the maximum, whenever they were marked.
@@ -15,6 +14,7 @@
 5. I can't tell a consistency check from a new answer, and a check never changes a mark unless I say so.
 6. A mark that I've confirmed is never lost without my being told, even if the power fails.
 7. Pressing only Enter never gives points to a blank answer that's waiting.
+8. Nothing that the screen says about feedback names a student.
 
 ## Other rules
 - Two students can't have the same name, ignoring case. Columns that the rubric doesn't name are reported and left out, and empty rows are skipped.
@@ -32,6 +32,8 @@
 - If marks.json is changed or replaced while `mark` has it open, that sitting saves nothing and writes no feedback. Leave it with Ctrl-C to keep the file, or move the file away to keep the sitting's marks.
 - A paper that isn't fully marked has no sheet, and its row in totals.csv says "withheld" and has no scores.
 - The sheets and totals.csv belong to the program, which replaces or deletes them even if they were edited. It leaves other files in feedback/ alone.
+- Opening an exam deletes nothing, so sheets from before marks.json was restored stay until `f`. If `f` would change or remove a sheet or totals.csv that's there, even one that I edited, the overview warns until `f` succeeds. A missing file doesn't count, and nor does one of my own.
+- If the feedback can't be read on opening, the exam still opens, and the screen says that it couldn't be checked.
 - If feedback/ can't be read, or is a link that leads out of the exam's folder, nothing is saved until that's mended, since outdated sheets couldn't be removed.
 - If a sheet can't be written or removed, the screen names the folder and not the file, which has a student's name.
 - The screen shows the first four rows of a prompt, and a sheet has all of it.

@@ -32,15 +32,18 @@ pub type App {
   pub notice: Text = "",
   // Why the latest changes aren't on the disk.
   pub save_error: Text? = none,
+  // Some feedback didn't match the marks when the exam was opened, and hasn't been replaced since.
+  pub has_stale_feedback: Bool = false,
 }
   // Whatever the teacher does, key 0 is "No credit" and costs the question's maximum.
   claim every part in @exam.questions { part.offers_no_credit() }
 
 // The exam never changes without a new revision, which is what gets it saved. Only a save may take
-// down the warning that one has failed.
+// down the warning that one has failed, and only a release the one about stale feedback.
 pub spec fn App.follows(self, earlier: App) -> Bool {
   @revision >= earlier.revision
     and @save_error == earlier.save_error
+    and @has_stale_feedback == earlier.has_stale_feedback
     and if @revision == earlier.revision { identical(@exam, earlier.exam) }
 }
 

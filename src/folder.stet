@@ -99,6 +99,36 @@ fn remove_files(sheets: Path, names: [Text]) {
   io.sync(sheets)
 }
 
+// Whether `release` would change or remove a file that's there. A file that can't be read makes it
+// fail, unless another has settled the answer.
+pub fn has_stale_feedback(folder: Path, exam: Exam) -> Bool {
+  sheets = feedback_folder(folder)
+  present = names_in(sheets) else return false
+  if feedback.withheld_names(exam).any(name => present.has(name)) { return true }
+
+  var unread: io.Error? = none
+  for file in feedback.files(exam) {
+    if not present.has(file.name) { continue }
+    is_stale = differs("{sheets}/{file.name}", file.text) catch e {
+      unread = without_name(e, sheets)
+      continue
+    }
+
+    if is_stale { return true }
+  }
+
+  if unread is some(failure) { fail failure }
+  false
+}
+
+fn differs(file: Path, text: Str) -> Bool {
+  found = io.read(file, max_bytes: text.size) catch io.Error { reason: :too_large, .. } {
+    return true
+  }
+
+  found != text.bytes
+}
+
 // Pass only the exam that's saved. It writes nothing unless a paper is fully marked, and returns
 // how many old files it removed.
 pub fn release(folder: Path, exam: Exam, edit expected: Expected) -> Size {

@@ -98,7 +98,7 @@ fn mark(place: Path) -> ui.Ending {
     fail Failure { message: "can't open the exam: {e.unquoted()}" }
   }
 
-  var current = Sitting.new(open_exam(place))
+  var current = Sitting.new(open_exam(place), place)
   ending = run_on_screen(edit current, place) catch e {
     save_at_end(edit current, place)
     fail e

@@ -23,10 +23,17 @@ spec fn Sitting.is_saved_or_warning(self) -> Bool {
   @saved_revision == @app.revision or @app.save_error is not none
 }
 
-pub fn Sitting.new(opened: folder.Opened) -> Sitting {
+pub fn Sitting.new(opened: folder.Opened, place: Path) -> Sitting {
   claim identical(result.saved, opened.exam) and result.is_saved_or_warning()
+  claim never uses files except [files.read]
 
-  Sitting { app: App.new(opened.exam), saved: opened.exam, expected: opened.expected }
+  var state = App.new(opened.exam)
+  state.has_stale_feedback = folder.has_stale_feedback(place, opened.exam) catch e {
+    state.notice = "Can't check that the feedback matches the marks: {e.unquoted()}"
+    false
+  }
+
+  Sitting { app: state, saved: opened.exam, expected: opened.expected }
 }
 
 // A change is saved before the next frame is drawn, so the screen never moves on from a mark that
@@ -35,6 +42,7 @@ pub fn Sitting.show(edit self, place: Path) {
   claim if (old self).is_saved_or_warning() { @is_saved_or_warning() }
   claim identical(@saved, old @saved)
     or any folder.save(_, _, now, _) returned _ { identical(now, @saved) }
+  claim if old @app.has_stale_feedback { @app.has_stale_feedback or folder.release returned _ }
 
   view.show(edit @app)
 
@@ -57,6 +65,7 @@ fn Sitting.release(edit self, place: Path) -> Text {
 
   @save(place)
   withdrawn = folder.release(place, @saved, edit @expected)
+  @app.has_stale_feedback = false
   removal = if withdrawn == 0 {
     ""
   } else {

@@ -42,7 +42,10 @@ fn Desk.load(exam: Exam) -> Desk {
 }
 
 fn Desk.resume() -> Desk {
-  Desk { sitting: Sitting.new(folder.open(exam_folder)), session: ui.Session.new((80, 30)) }
+  Desk {
+    sitting: Sitting.new(folder.open(exam_folder), exam_folder),
+    session: ui.Session.new((80, 30)),
+  }
 }
 
 fn Desk.press(edit self, keys: Str) -> tui.Frame {
@@ -74,6 +77,9 @@ fn frames_seen(exam: Exam, trouble: Trouble, choices: [u8]) -> List<List<List<tu
     :writes_fail => Fs.max_file_size = 0
     :sheets_denied => Fs.denied = Fs.files.keys().filter(name => name.ends_with(".txt"))
   }
+
+  var reopened = Desk.resume()
+  frames.push(reopened.press("").runs())
 
   for (keys, warning) in [("f", "Can't write"), ("\r1\r", "NOT SAVED")] {
     frame = desk.press(keys)
@@ -813,4 +819,35 @@ test "opening touches nothing, and warns just when f would change or remove a fi
   expect not desk.read("f").contains(stale_warning)
   expect has_warning == before.any((path, contents) => Fs.files.get(path) != contents)
   expect not warns_on_opening()
+}
+
+test "the warning stays when f fails, and when a change has removed what didn't match" {
+  var desk = Desk.with_answers(["one"])
+  _ = desk.press("\r\rf")
+  io.append_lines("exam/feedback/totals.csv", "Visitor,4,4\n")
+  desk = Desk.resume()
+  expect desk.read("\r1\r").contains(stale_warning) and written_feedback().is_empty()
+
+  room = replace(edit Fs.max_file_size, 0)
+  screen = desk.read("f")
+  expect screen.contains("Can't write the feedback") and screen.contains(stale_warning)
+  Fs.max_file_size = room
+  expect not desk.read("f").contains(stale_warning)
+}
+
+test "feedback that can't be read doesn't stop the exam opening, or hide a sheet that's wrong" {
+  var desk = Desk.with_answers(["one", "two"])
+  _ = desk.press("\r\r\rf")
+  io.append_lines("exam/feedback/02-pupil1.txt", "Well done.\n")
+  (unreadable, message) = each(
+    ("exam/feedback", "Can't check that the feedback"),
+    ("exam/feedback/02-pupil1.txt", "Can't check that the feedback"),
+    ("exam/feedback/01-pupil0.txt", stale_warning),
+  )
+
+  Fs.denied = [unreadable]
+  desk = Desk.resume()
+  screen = desk.read("")
+  expect screen.contains("2 of 2 papers") and screen.contains(message)
+  expect not screen.contains("pupil")
 }

@@ -60,6 +60,10 @@ fn overview(edit app: App) {
 
   ui.label("Mark by the Rubric", style: bold)
   ui.label("{app.exam.finished_count()} of {app.exam.paper_count()} papers are fully marked.")
+  if app.has_stale_feedback {
+    ui.text("Some feedback doesn't match the marks. Press f to replace it.", style: alarm)
+  }
+
   ui.panel("Questions", height: :fill, padding: (1, 0), () => {
     count = app.exam.questions.size
     app.select_question(
