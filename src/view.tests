@@ -210,6 +210,18 @@ test "a check whose answer is sent back becomes that answer's second look" {
   expect screen.contains("Answer 1 (second look)") and screen.contains(desk.text_at(0))
 }
 
+test "a check that a split has shown up doesn't come back, and isn't counted" {
+  var desk = Desk.new(3)
+  expect desk.press("\r1\r\r").contains(desk.text_at(0))
+  expect desk.press("11{split_keys}").contains("(second look)")
+  screen = desk.press("\r")
+  expect screen.contains("Answer 3 (new)") and screen.contains(desk.text_at(2))
+
+  overview = desk.press("\r")
+  expect overview.contains("Q1 is finished.")
+  expect overview.lines().any(line => line.words().list().join(" ").contains("3/3 0 - "))
+}
+
 // What a teacher might do to find out whether an answer is a check, short of confirming it.
 table Probe   | keys: Str {
   tick        | "1"
