@@ -143,6 +143,8 @@ data Model {
   shown: OnScreen? = none,
   ticks: Set<Size> = Set(),
   files: Map<Text, Text> = Map(),
+  // The checks that a split has shown up in this sitting.
+  shown_up: List<OnScreen> = [],
 }
 
 fn Model.new() -> Model {
@@ -317,6 +319,7 @@ fn split(edit desk: Desk, edit model: Model, choice: Size, first: Int, second: I
   if id != 0 or not is_waiting_blank { _ = model.ticks.swap_remove(id) }
   if was_carried and is_waiting_blank { model.ticks.add(0) }
   if shown.is_check and part.answers[shown.paper].stage is :second_look {
+    model.shown_up.push(shown)
     model.arrive(frame)
     expect model.shown == OnScreen { ..shown, is_check: false }
   }
@@ -379,7 +382,7 @@ fn take_step(edit desk: Desk, edit model: Model, step: Step) {
     :restart(losses) => {
       Disk.restart(losses)
       desk = Desk.resume()
-      (model.shown, model.ticks) = (none, Set())
+      (model.shown, model.ticks, model.shown_up) = (none, Set(), [])
     }
   }
 
@@ -408,7 +411,9 @@ fn expect_screen(screen: Str, model: Model) {
   part = model.questions[shown.number]
   answer = part.answers[shown.paper]
   if shown.is_check {
-    expect answer.has_agreed is none and not answer.text.is_empty()
+    expect answer.has_agreed is none
+      and not answer.text.is_empty()
+      and not model.shown_up.has(shown)
   } else {
     expect screen.contains("({answer.stage.name.replace("_", " ")})")
   }

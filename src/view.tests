@@ -332,3 +332,39 @@ test "no keys on a screen of any size cause a panic" (keys: List<u8>, columns: u
     _ = desk.press("")
   }
 }
+
+type LargeClassSize = Int where 3 <= it <= 70
+
+// At each check, the teacher either confirms it or splits a deduction that every answer carries.
+test "a split leaves out just the check that it shows up, and the others come as before" (
+  size: LargeClassSize,
+  seed: u32,
+  is_split: [Bool; 3],
+) {
+  set_time_limit(120s)
+  var desk = desk_with_texts(List.filled_by(size, paper => "ice #{paper}."), seed)
+  var confirmed = Set<Text>(), checked = List<Text>(), agreed = 0
+  var screen = desk.press("\r")
+
+  while not screen.contains("Q1 is finished.") {
+    text = desk.app.answer().text
+    if confirmed.add(text) or screen.contains("(second look)") {
+      screen = desk.press("1\r")
+      continue
+    }
+
+    expect not checked.has(text)
+    if is_split[checked.size] {
+      screen = desk.press("11{split_keys}")
+    } else {
+      screen = desk.press("1\r")
+      agreed += 1
+    }
+
+    checked.push(text)
+  }
+
+  expect checked.size == size.ceil_div(30)
+  tally = if agreed == 0 { "-" } else { "{agreed}/{agreed}" }
+  expect overview_cell(desk.app.exam.questions[0], 3) == tally
+}
