@@ -4,7 +4,6 @@
 - **What about a total that was released before a change?** The spec only says that none is released while a paper is partly unmarked. Here a change also deletes each written sheet that it makes wrong, so that a stale one can't be handed out. Copies made elsewhere are out of reach.
 - **Which mark counts when a consistency check disagrees?** Here the teacher chooses, and the first one stands until she does.
 - **Is a name that a student wrote inside an answer hidden?** Here it isn't, since answers are shown as they were written.
-- **May a split give a check away?** If the teacher splits a deduction while a check that carried it is on the screen, the spec has that answer sent back. Here it turns into its second look on the spot, so she can tell that it wasn't new, despite rule 5. Any ticks that she hadn't confirmed are dropped. The check still comes afterward, and can come straight after that second look.
 
 ## Rules that must always hold
 1. Answers to one question with the same deductions get the same whole-number score, between zero and the maximum, whenever they were marked.
@@ -28,6 +27,7 @@
 - The first half of a split keeps the old key, and the second gets the next free one. "No credit" is its own first half. A second look may choose either, both or neither. A split can't be undone.
 - Each question has a check for every 30 students, rounded up, and none in a class of one or two. Answers from the first third of the queue return in the second half, and blank ones never do.
 - A check is left out if its answer is unmarked when its turn comes. It agrees only if the deductions are the same, whatever the score.
+- A split may show up the check on the screen, which becomes that answer's second look and drops its unconfirmed ticks. That check is then left out for the rest of the sitting, and isn't counted.
 - If a save fails, the screen says so, it's tried again every two seconds, and `q` is refused. Leaving with unsaved marks exits with 1.
 - If marks.json is changed or replaced while `mark` has it open, that sitting saves nothing and writes no feedback. Leave it with Ctrl-C to keep the file, or move the file away to keep the sitting's marks.
 - A paper that isn't fully marked has no sheet, and its row in totals.csv says "withheld" and has no scores.

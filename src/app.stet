@@ -287,6 +287,9 @@ fn App.after_split(edit self, id: Size, paper: Size, carried: Set<Size>) {
   if not @opening_ticks().has(id) { _ = @ticked.swap_remove(id) }
   if carried.has(id) and @answer().is_waiting_blank() { @ticked.add(no_credit_id) }
 
-  // If it was a check and has just been sent back, it has no mark left to compare with.
-  if @paper() != paper { @go_to(@position_of(paper)) }
+  // If it was a check and has just been sent back, the teacher now knows that it wasn't new.
+  if @paper() != paper {
+    @queues[@number].drop_check(@position)
+    @go_to(@position_of(paper))
+  }
 }

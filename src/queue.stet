@@ -55,6 +55,9 @@ pub fn Queue.check_at(self, part: Question, position: Size) -> Size? {
   if is_due { paper } else { none }
 }
 
+// Leaves out the check at this position, for as long as this queue lasts.
+pub fn Queue.drop_check(edit self, position: Size) { _ = @checks.swap_remove(position) }
+
 // Returns the position to mark next, looking from `start` and then from the top. Answers that were
 // sent back come first, while the new distinction is fresh in the teacher's mind.
 pub fn Queue.next(self, part: Question, start: Size) -> Size? {
