@@ -856,3 +856,22 @@ test "feedback that can't be read doesn't stop the exam opening, or hide a sheet
   expect screen.contains("2 of 2 papers") and screen.contains(message)
   expect not screen.contains("pupil")
 }
+
+fn Desk.wait_for_retry(edit self) -> Text {
+  @session.advance(retry_interval)
+  @read("")
+}
+
+test "feedback that a failed save removed is reported when the retry succeeds" {
+  var desk = Desk.with_answers(["one", "two"])
+  expect desk.read("\r\r\rf").contains("Wrote 2 sheets")
+  room = replace(edit Fs.max_file_size, 0)
+  expect desk.read("\r1\r").contains("NOT SAVED")
+
+  Fs.max_file_size = room
+  screen = desk.wait_for_retry()
+  expect not screen.contains("NOT SAVED") and screen.contains("Removed 2 feedback files")
+  expect saved_scores() == [2, 4]
+  expect written_feedback().size == 1 and written_sheets()[0].contains("Total: 4/4")
+  expect not desk.read("x").contains("Removed")
+}
