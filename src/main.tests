@@ -318,3 +318,19 @@ test "an exam isn't loaded beside the feedback of an earlier one" with scenarios
     expect run_command(load_command).exit_code == 0
   })
 }
+
+test "feedback that's removed by the last save, after Ctrl-C, is reported too" with scenarios {
+  with_files(() => {
+    process = mark_and_release()
+
+    // The save stops before it has removed anything.
+    saved = read_file("exam/marks.json") else panic("it was just saved")
+    write_file("exam/marks.json", "replaced")
+    press(process, "1\r", "NOT SAVED")
+    write_file("exam/marks.json", saved)
+    process.type_text("\x03")
+    expect process.wait_for_exit(5s) == 130
+    expect released_totals() == ["Total: 5/5"]
+    expect process.stderr().contains("removed 2 feedback files")
+  })
+}

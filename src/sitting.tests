@@ -875,3 +875,68 @@ test "feedback that a failed save removed is reported when the retry succeeds" {
   expect written_feedback().size == 1 and written_sheets()[0].contains("Total: 4/4")
   expect not desk.read("x").contains("Removed")
 }
+
+// How many files the screen says were removed.
+fn removals_on(screen: Str) -> Int {
+  (_, some(rest)) = screen.words().list().join(" ").cut_text("Removed ") else return 0
+  rest.cut(' ').0.to_int() else panic("{screen}")
+}
+
+// The files of `before` that are no longer there as they were.
+fn lost_from(before: Map<Text, Text>) -> List<Text> {
+  now = written_feedback()
+  before.keys().filter(name => now.get(name) != before[name])
+}
+
+// What a teacher might do at a check while the screen says NOT SAVED.
+table Meanwhile | keys: Str {
+  idle          | ""
+  tick          | "1"
+  differ        | "\r"
+  form          | "n"
+  undo          | "11r2\r"
+  release       | "\x1bf"
+}
+
+// Each is how many changes the disk allows before it fails one.
+type Failures = List<Small> where it.size <= 3
+
+test "wherever a save fails, all that it removed is reported when NOT SAVED goes" (
+  failures: Failures,
+  is_split: Bool,
+  meanwhile: Meanwhile,
+) {
+  set_time_limit(120s)
+  var desk = Desk.with_answers(["one", "two", "three"])
+  expect desk.read("\r1\r\r\x1bf").contains("Wrote 2 sheets")
+  before = written_feedback()
+
+  Fs.failing_changes = failures.map(good => Int(good))
+  var screen = desk.read(if is_split { "\r11s\r1\r\rWrong\r4\r\r" } else { "\r11r3\r" })
+  var lost = Set.of(lost_from(before))
+  for key in meanwhile.keys.chars {
+    if not screen.contains("NOT SAVED") { break }
+    screen = desk.read("{key}")
+    lost.extend(lost_from(before))
+  }
+
+  while screen.contains("NOT SAVED") { screen = desk.wait_for_retry() }
+  lost.extend(lost_from(before))
+  expect removals_on(screen) == lost.size and not screen.contains("pupil")
+}
+
+test "wherever f fails, each old file that it removed is reported once" (
+  failures: Failures,
+  marked: Small,
+) {
+  _ = Desk.load(partly_marked([true; 3], 4, Set()))
+  before = feedback_after_release()
+  io.save("exam/marks.json", partly_marked([true; 3], marked, Set()).encode())
+
+  var desk = Desk.resume(), reported = 0
+  Fs.failing_changes = failures.map(good => Int(good))
+  for _ in 0..=failures.size {
+    reported += removals_on(desk.read("f"))
+    expect reported == before.size - written_feedback().size
+  }
+}
