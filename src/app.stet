@@ -32,6 +32,8 @@ pub type App {
   pub notice: Text = "",
   // Why the latest changes aren't on the disk.
   pub save_error: Text? = none,
+  // How many feedback files the latest save has removed, over all of its tries.
+  pub removed_count: Size = 0,
   // Some feedback didn't match the marks when the exam was opened, and hasn't been replaced since.
   pub has_stale_feedback: Bool = false,
 }
@@ -57,6 +59,12 @@ pub fn App.new(take exam: Exam) -> App {
   var app = App { exam, queues }
   app.select_unfinished_question()
   app
+}
+
+// A notice lasts until the next key. So does the news of removed files, once the save has worked.
+pub fn App.clear_news(edit self) {
+  @notice.clear()
+  if @save_error is none { @removed_count = 0 }
 }
 
 pub fn App.question(self) -> read Question { @exam.questions[@number] }

@@ -46,10 +46,11 @@ fn refuse_if_replaced(folder: Path, edit expected: Expected) {
   expected.seen = found
 }
 
-// Replaces the saved exam `was` with `now`, and returns how many feedback files that made wrong.
-// Those are removed first, so that even a crash leaves none that disagrees with the saved marks.
-pub fn save(folder: Path, was: Exam, now: Exam, edit expected: Expected) -> Size {
-  claim before withdraw(_, _, _) { refuse_if_replaced returned _ }
+// Replaces the saved exam `was` with `now`. The feedback files that this makes wrong are removed
+// first, so that even a crash leaves none that disagrees with the saved marks. Each is added to
+// `removed`, even if the save then fails.
+pub fn save(folder: Path, was: Exam, now: Exam, edit expected: Expected, edit removed: Size) {
+  claim before withdraw(_, _, _, _) { refuse_if_replaced returned _ }
   claim before io.save(_, contents) { withdraw returned _ and contents == now.encode().bytes }
   claim if succeeds {
     any io.save(_, contents) returned _ { contents == now.encode().bytes }
@@ -58,11 +59,10 @@ pub fn save(folder: Path, was: Exam, now: Exam, edit expected: Expected) -> Size
   claim never uses files except [files.read, withdraw, io.save]
 
   refuse_if_replaced(folder, edit expected)
-  withdrawn = withdraw(feedback_folder(folder), was, now)
+  withdraw(feedback_folder(folder), was, now, edit removed)
   expected.tried = now.encode().into_bytes()
   io.save(marks_file(folder), expected.tried)
   expected.seen = expected.tried
-  withdrawn
 }
 
 // Returns none if there's no such folder.
@@ -74,25 +74,24 @@ fn names_in(sheets: Path) -> Set<Text>? {
   Set.of(names)
 }
 
-fn withdraw(sheets: Path, was: Exam, now: Exam) -> Size {
-  present = names_in(sheets) else return 0
+fn withdraw(sheets: Path, was: Exam, now: Exam, edit removed: Size) {
+  present = names_in(sheets) else return
   current = Set.of(feedback.files(now))
   stale = feedback.files(was).filter(file => present.has(file.name) and not current.has(file))
-  remove_files(sheets, stale.map(file => file.name))
-  stale.size
+  remove_files(sheets, stale.map(file => file.name), edit removed)
 }
 
 // A withheld paper can still have a sheet if marks.json was restored.
-fn withdraw_withheld(sheets: Path, exam: Exam) -> Size {
-  present = names_in(sheets) else return 0
+fn withdraw_withheld(sheets: Path, exam: Exam, edit removed: Size) {
+  present = names_in(sheets) else return
   stale = feedback.withheld_names(exam).filter(name => present.has(name))
-  remove_files(sheets, stale)
-  stale.size
+  remove_files(sheets, stale, edit removed)
 }
 
-fn remove_files(sheets: Path, names: [Text]) {
+fn remove_files(sheets: Path, names: [Text], edit removed: Size) {
   for name in names {
     io.remove("{sheets}/{name}", durable: false) catch e { fail without_name(e, sheets) }
+    removed += 1
   }
 
   // This is needed even if nothing is left to remove, since an earlier try may have failed here.
@@ -129,9 +128,9 @@ fn differs(file: Path, text: Str) -> Bool {
   found != text.bytes
 }
 
-// Pass only the exam that's saved. It writes nothing unless a paper is fully marked, and returns
-// how many old files it removed.
-pub fn release(folder: Path, exam: Exam, edit expected: Expected) -> Size {
+// Pass only the exam that's saved. It writes nothing unless a paper is fully marked. Each old
+// file that it removes is added to `removed`, even if it then fails.
+pub fn release(folder: Path, exam: Exam, edit expected: Expected, edit removed: Size) {
   claim before io.remove(_, _) { refuse_if_replaced returned _ }
   claim before io.save(_, _) { refuse_if_replaced returned _ }
   claim before io.save(_, contents) {
@@ -142,15 +141,13 @@ pub fn release(folder: Path, exam: Exam, edit expected: Expected) -> Size {
 
   refuse_if_replaced(folder, edit expected)
   sheets = feedback_folder(folder)
-  withdrawn = withdraw_withheld(sheets, exam)
-  if exam.finished_count() == 0 { return withdrawn }
+  withdraw_withheld(sheets, exam, edit removed)
+  if exam.finished_count() == 0 { return }
 
   io.make_folders(sheets)
   for file in feedback.files(exam) {
     io.save("{sheets}/{file.name}", file.text) catch e { fail without_name(e, sheets) }
   }
-
-  withdrawn
 }
 
 // A failure is shown on the screen, and a sheet's file is named after its student.

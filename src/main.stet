@@ -111,8 +111,17 @@ fn mark(place: Path) -> ui.Ending {
 // A save may have failed, or been cut short by a signal.
 fn save_at_end(edit current: Sitting, place: Path) {
   current.save(place) catch e {
+    report_removals(current.removed_count())
     fail Failure { message: "the latest marks weren't saved: {e.unquoted()}" }
   }
+
+  report_removals(current.removed_count())
+}
+
+fn report_removals(count: Size) {
+  if count == 0 { return }
+  files = count.with_noun("feedback file", "feedback files")
+  io.print_error("rubric: removed {files} that the latest marks put out of date")
 }
 
 fn run(command: Command) -> u8 {

@@ -41,7 +41,7 @@ pub fn Sitting.new(opened: folder.Opened, place: Path) -> Sitting {
 pub fn Sitting.show(edit self, place: Path) {
   claim if (old self).is_saved_or_warning() { @is_saved_or_warning() }
   claim identical(@saved, old @saved)
-    or any folder.save(_, _, now, _) returned _ { identical(now, @saved) }
+    or any folder.save(_, _, now, _, _) returned _ { identical(now, @saved) }
   claim if old @app.has_stale_feedback { @app.has_stale_feedback or folder.release returned _ }
 
   view.show(edit @app)
@@ -52,52 +52,52 @@ pub fn Sitting.show(edit self, place: Path) {
   }
 
   if replace(edit @app.is_release_wanted, false) {
-    @app.notice = @release(place) catch e { "Can't write the feedback: {e.unquoted()}" }
+    var removed: Size = 0
+    @app.notice = @release(place, edit removed) catch e {
+      "Can't write the feedback: {e.unquoted()}"
+    }
+
+    if removed > 0 {
+      files = removed.with_noun("old file", "old files")
+      @app.notice = "{@app.notice.trim_suffix(".")}. Removed {files}."
+    }
   }
 }
 
 // Returns what to tell the teacher.
-fn Sitting.release(edit self, place: Path) -> Text {
+fn Sitting.release(edit self, place: Path, edit removed: Size) -> Text {
   // What's released is the marks as they stand, and only once they've been saved.
-  claim before folder.release(_, exam, _) {
+  claim before folder.release(_, exam, _, _) {
     identical(exam, old @app.exam) and Sitting.save returned _
   }
 
   @save(place)
-  withdrawn = folder.release(place, @saved, edit @expected)
+  folder.release(place, @saved, edit @expected, edit removed)
   @app.has_stale_feedback = false
-  removal = if withdrawn == 0 {
-    ""
-  } else {
-    " Removed {withdrawn.with_noun("old file", "old files")}."
-  }
 
   finished = @saved.finished_count()
   if finished == 0 {
-    return "No paper is fully marked yet, so there's no feedback to write.{removal}"
+    return "No paper is fully marked yet, so there's no feedback to write."
   }
 
   sheets = finished.with_noun("sheet", "sheets")
   withheld = @saved.paper_count() - finished
-  "Wrote {sheets} and the totals to {place.display()}/feedback. Withheld: {withheld}.{removal}"
+  "Wrote {sheets} and the totals to {place.display()}/feedback. Withheld: {withheld}."
 }
 
 pub fn Sitting.save(edit self, place: Path) {
   claim identical(@app.exam, old @app.exam)
   claim identical(@saved, if succeeds { @app.exam } else { old @saved })
   claim identical(@saved, old @saved)
-    or any folder.save(_, _, now, _) returned _ { identical(now, @saved) }
+    or any folder.save(_, _, now, _, _) returned _ { identical(now, @saved) }
 
   if @saved_revision == @app.revision { return }
 
   @tried_revision = @app.revision
-  withdrawn = folder.save(place, @saved, @app.exam, edit @expected)
+  folder.save(place, @saved, @app.exam, edit @expected, edit @app.removed_count)
   @saved = @app.exam
   @saved_revision = @app.revision
   @app.save_error = none
-  if withdrawn > 0 {
-    files = withdrawn.with_noun("feedback file", "feedback files")
-    news = "Removed {files} that this put out of date. To write again, press f in the overview."
-    @app.notice = "{@app.notice} {news}".trim()
-  }
 }
+
+pub fn Sitting.removed_count(self) -> Size { @app.removed_count }

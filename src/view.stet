@@ -22,9 +22,8 @@ pub fn show(edit app: App) {
   claim never uses Exam.encode
   claim never uses files
 
-  // A notice lasts until the next key.
   ui.intercept_keys(_ => {
-    app.notice.clear()
+    app.clear_news()
     false
   })
 
@@ -44,8 +43,15 @@ pub fn show(edit app: App) {
 fn footer(edit app: App, help: Str) {
   if ui.is_pressed(:backspace) { app.go_back() }
   if ui.is_pressed(:char('q')) and app.try_to_quit() { ui.quit() }
-  ui.text(app.notice, style: warning)
+  ui.text(news(app), style: warning)
   ui.text(help, style: dim)
+}
+
+fn news(app: App) -> Text {
+  if app.removed_count == 0 { return app.notice }
+  files = app.removed_count.with_noun("feedback file", "feedback files")
+  removal = "Removed {files} that this put out of date. To write again, press f in the overview."
+  "{app.notice} {removal}".trim()
 }
 
 const overview_columns = [
@@ -209,6 +215,7 @@ fn comparison(edit app: App) {
     mark_panel("Second", app.question(), app.ticked)
   })
 
+  if app.removed_count > 0 { ui.text(news(app), style: warning) }
   ui.text("k keep the first mark  u use the second", style: dim)
   if ui.is_pressed(:char('k')) { app.keep_first_mark() }
   if ui.is_pressed(:char('u')) { app.use_second_mark() }
