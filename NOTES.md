@@ -1,16 +1,11 @@
 # Notes
 
-## Open questions
-- **What about a total that was released before a change?** The spec only says that none is released while a paper is partly unmarked. Here a change also deletes each written sheet that it makes wrong, so that a stale one can't be handed out. Copies made elsewhere are out of reach.
-- **Which mark counts when a consistency check disagrees?** Here the teacher chooses, and the first one stands until she does.
-- **Is a name that a student wrote inside an answer hidden?** Here it isn't, since answers are shown as they were written.
-
 ## Rules that must always hold
 1. Answers to one question with the same deductions get the same whole-number score, between zero and the maximum, whenever they were marked.
 2. Splitting a deduction sends back exactly the answers that carried it, key 0 included, and they keep their other deductions.
-3. No total is released while part of that paper is unmarked, and a released total is the sum of that paper's current scores.
-4. I never see a student's name while I mark.
-5. I can't tell a consistency check from a new answer, and a check never changes a mark unless I say so.
+3. No total is released while part of that paper is unmarked, and a released total is the sum of that paper's current scores. A change deletes the sheets that it makes wrong, but copies made elsewhere are out of reach.
+4. I never see a student's name while I mark. Answers are shown as written, so a name inside one isn't hidden.
+5. I can't tell a consistency check from a new answer, except that a split may show up the one on the screen. A check never changes a mark unless I say so: when one differs I choose, and the first mark stands until then.
 6. A mark that I've confirmed is never lost without my being told, even if the power fails.
 7. Pressing only Enter never gives points to a blank answer that's waiting.
 8. Nothing that the screen says about feedback names a student.
@@ -27,11 +22,12 @@
 - The first half of a split keeps the old key, and the second gets the next free one. "No credit" is its own first half. A second look may choose either, both or neither. A split can't be undone.
 - Each question has a check for every 30 students, rounded up, and none in a class of one or two. Answers from the first third of the queue return in the second half, and blank ones never do.
 - A check is left out if its answer is unmarked when its turn comes. It agrees only if the deductions are the same, whatever the score.
-- A split may show up the check on the screen, which becomes that answer's second look and drops its unconfirmed ticks. That check is then left out for the rest of the sitting, and isn't counted.
+- A split that sends back the check on the screen turns it into that answer's second look, and drops its unconfirmed ticks. That check is then left out for the rest of the sitting, and isn't counted.
 - If a save fails, the screen says so, it's tried again every two seconds, and `q` is refused. Leaving with unsaved marks exits with 1.
 - The screen says how many feedback files a change or `f` removed, even if it then failed. For a change, that stays until the first key after NOT SAVED has gone, and is printed on the way out if the sitting ends first.
 - If marks.json is changed or replaced while `mark` has it open, that sitting saves nothing and writes no feedback. Leave it with Ctrl-C to keep the file, or move the file away to keep the sitting's marks.
 - A paper that isn't fully marked has no sheet, and its row in totals.csv says "withheld" and has no scores.
+- The headings in totals.csv stay as the rubric has them, even if a spreadsheet would take one for a number or a date.
 - The sheets and totals.csv belong to the program, which replaces or deletes them even if they were edited. It leaves other files in feedback/ alone.
 - Opening an exam deletes nothing, so sheets from before marks.json was restored stay until `f`. If `f` would change or remove a sheet or totals.csv that's there, even one that I edited, the overview warns until `f` succeeds. A missing file doesn't count, and nor does one of my own.
 - If the feedback can't be read on opening, the exam still opens, and the screen says that it couldn't be checked.
