@@ -937,6 +937,6 @@ test "wherever f fails, each old file that it removed is reported once" (
   Fs.failing_changes = failures.map(good => Int(good))
   for _ in 0..=failures.size {
     reported += removals_on(desk.read("f"))
-    expect reported == before.size - written_feedback().size
+    expect reported == before.count((name, _) => not written_feedback().has(name))
   }
 }
