@@ -9,22 +9,28 @@
 6. A mark that I've confirmed is never lost without my being told, even if the power fails.
 7. Pressing only Enter never gives points to a blank answer that's waiting.
 8. Nothing that the screen says about feedback names a student.
+9. An update changes no mark, except on the answers that it fills in or replaces, and no mark ever stands on text that I haven't confirmed.
+10. An update goes in whole or not at all, even if the power fails.
+11. Repeating an update that succeeded changes nothing.
 
 ## Other rules
 - Two students can't have the same name, ignoring case. Columns that the rubric doesn't name are reported and left out, and empty rows are skipped.
 - In the rubric, a line that starts with `#` is a note. A cost may be zero, or more than the maximum.
 - `load` never replaces an exam. It also refuses a folder whose feedback/ has a totals.csv, or a file that's named like a sheet.
-- Only one `mark` can have a folder open.
-- Each question's answers come in their own shuffled order, which stays the same between sittings. Those that were sent back come first, and any that were skipped come round again.
+- Only one `mark` or `update` can have a folder open, and a dry run counts.
+- Each question's answers come in their own shuffled order, which stays the same through sittings and updates. An update's new papers take the next numbers, shuffled among themselves. Those that were sent back come first, and any that were skipped come round again.
 - Finishing a question stops at the overview.
 - A blank answer that's waiting, whether new or sent back by any split, opens with key 0 ticked, along with any deductions that it kept. I can untick it, and still have to confirm it.
 - Ticks don't count until Enter. Leaving an answer with unconfirmed ticks is refused, but Ctrl-C drops them.
 - The first half of a split keeps the old key, and the second gets the next free one. "No credit" is its own first half. A second look may choose either, both or neither. A split can't be undone.
-- Each question has a check for every 30 students, rounded up, and none in a class of one or two. Answers from the first third of the queue return in the second half, and blank ones never do.
+- Each question has a check for every 30 students, rounded up, and none in a class of one or two. Answers from the first third of the queue return in the second half, and blank ones never do. The papers that were loaded count as one class for this, and those that each update adds as another.
+- Filling in or replacing an answer adds no check and moves none. One that was filled in never returns as a check, and one that was checked stays counted and isn't checked again. A check that was left out doesn't come back when an update reopens the answer that it would have come before.
 - A check is left out if its answer is unmarked when its turn comes. It agrees only if the deductions are the same, whatever the score.
 - A split that sends back the check on the screen turns it into that answer's second look, and drops its unconfirmed ticks. That check is then left out for the rest of the sitting, and isn't counted.
 - If a save fails, the screen says so, it's tried again every two seconds, and `q` is refused. Leaving with unsaved marks exits with 1.
 - The screen says how many feedback files a change or `f` removed, even if it then failed. For a change, that stays until the first key after NOT SAVED has gone, and is printed on the way out if the sitting ends first.
+- An update removes outdated feedback before it saves, so one that fails may have removed some. If only its last step fails, it exits with 1 although all of it is in, and repeating it says "Nothing to update."
+- A dry run can't foresee that a write or a removal would fail.
 - If marks.json is changed or replaced while `mark` has it open, that sitting saves nothing and writes no feedback. Leave it with Ctrl-C to keep the file, or move the file away to keep the sitting's marks.
 - A paper that isn't fully marked has no sheet, and its row in totals.csv says "withheld" and has no scores.
 - The headings in totals.csv stay as the rubric has them, even if a spreadsheet would take one for a number or a date.
