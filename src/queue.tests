@@ -65,3 +65,21 @@ test "a check is due once, and only while its answer has a mark to compare with"
   part.record_check(paper, Set())
   expect queue.check_at(part, 2) is none
 }
+
+// The order isn't saved, so any change to how it's drawn would renumber exams that have been begun.
+test "the order and the checks are those that earlier versions gave" {
+  written = Queue.new(class_of(31), 7, 0)
+  expect written.checks == Map.of_pairs([(18, 10), (16, 4)])
+  expect written.order == [
+    10, 19, 4, 16, 18, 0, 5, 12, 25, 13, 20, 28, 23, 6, 30, 29, 7, 15, 17, 14, 11, 3, 9, 2, 1, 22,
+    26, 27, 24, 8, 21,
+  ]
+
+  texts = List.filled_by(31, paper => "a".repeat(paper % 3))
+  with_blanks = Queue.new(Question.new("Q2", "", 5, [vague], texts), 7, 1)
+  expect with_blanks.checks == Map.of_pairs([(27, 1), (19, 4)])
+  expect with_blanks.order == [
+    9, 6, 27, 20, 24, 0, 1, 4, 2, 10, 13, 3, 23, 30, 18, 16, 12, 21, 7, 19, 8, 29, 11, 26, 14, 25,
+    28, 5, 15, 17, 22,
+  ]
+}
