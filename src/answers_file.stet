@@ -11,18 +11,29 @@ const separators: List<csv.Separator> = [',', ';', '\t', '|']
 // `unused_columns` are reported, since one may be a question that the rubric left out.
 pub data Loaded { exam: Exam, unused_columns: List<Text> }
 
-// `answers` has one for each section of the rubric.
-data Paper { student: Text, answers: List<Text> }
+// `line` is where its row is in the file, and `answers` has one for each question.
+pub data Paper { line: Int, student: Text, answers: List<Text> }
+
+pub data Contents { papers: List<Paper>, unused_columns: List<Text> }
 
 pub fn parse(text: Str, sections: [Section], seed: u32) -> Loaded {
-  read_exam(text, sections, seed) catch csv.ParseError(e) { fail Problem { message: "{e}" } }
+  contents = read_papers(text, sections.map(section => section.name))
+  Loaded {
+    exam: assemble(contents.papers, sections, seed),
+    unused_columns: contents.unused_columns,
+  }
 }
 
-fn read_exam(text: Str, sections: [Section], seed: u32) -> Loaded {
-  var reader = csv.named_reader(text, find_separator(text, sections))
+// `questions` has their names. There's at least one paper, and no two have the same student.
+pub fn read_papers(text: Str, questions: [Text]) -> Contents {
+  read_rows(text, questions) catch csv.ParseError(e) { fail Problem { message: "{e}" } }
+}
+
+fn read_rows(text: Str, questions: [Text]) -> Contents {
+  var reader = csv.named_reader(text, find_separator(text, questions))
   headings = copy reader.names
   student_at = find_column(headings, student_column)
-  answers_at = sections.map(section => find_column(headings, section.name))
+  answers_at = questions.map(name => find_column(headings, name))
   if answers_at.has(student_at) {
     fail Problem { message: "a question can't be called {student_column}" }
   }
@@ -39,7 +50,8 @@ fn read_exam(text: Str, sections: [Section], seed: u32) -> Loaded {
       fail Problem { message: "line {reader.line}: there's already a student called {student}" }
     }
 
-    papers.push(Paper { student, answers: answers_at.map(at => tidy(reader.row[at])) })
+    answers = answers_at.map(at => tidy(reader.row[at]))
+    papers.push(Paper { line: reader.line, student, answers })
   }
 
   if papers.is_empty() { fail Problem { message: "it has no students" } }
@@ -51,13 +63,13 @@ fn read_exam(text: Str, sections: [Section], seed: u32) -> Loaded {
     }
   }
 
-  Loaded { exam: assemble(papers, sections, seed), unused_columns }
+  Contents { papers, unused_columns }
 }
 
 // The separator that finds the most of the wanted columns. Only the headings are looked at, since
 // the lines of an answer can pass for rows with another separator.
-fn find_separator(text: Str, sections: [Section]) -> csv.Separator {
-  var wanted = Set.of(sections.map(section => unicode.name_key(section.name)))
+fn find_separator(text: Str, questions: [Text]) -> csv.Separator {
+  var wanted = Set.of(questions.map(name => unicode.name_key(name)))
   wanted.add(student_column)
   separators.max_by(separator => count_headings(text, separator, wanted))
     else panic("there are some")

@@ -93,3 +93,9 @@ test "whatever a spreadsheet's cells hold, they load as they were written" (
     expect exam.questions.map(part => part.answers[at].text) == written.map(cell => cell.text())
   }
 }
+
+test "a paper has the line that an error in its row would give" {
+  text = "student,Q1,Q2\nAnn,\"a\nb\",c\n\n,,\nBo,\"d\ne\",f\n"
+  expect read_papers(text, ["Q1", "Q2"]).papers.map(paper => paper.line) == [2, 6]
+  expect problem_in(text.replace("Bo", "")) == "line 6: the student has no name"
+}
