@@ -53,7 +53,7 @@ pub fn App.new(take exam: Exam) -> App {
   require every part in exam.questions { part.offers_no_credit() }
 
   queues = List.filled_by(exam.questions.size, number => {
-    Queue.new(exam.questions[number], exam.seed, number)
+    Queue.new(exam.questions[number], exam.seed, number, exam.late_starts)
   })
 
   var app = App { exam, queues }

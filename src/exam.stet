@@ -8,12 +8,16 @@ pub type Exam {
   students: List<Text>,
   pub readonly questions: List<Question>,
   pub readonly seed: u32,
+  // For each update that added papers, the row of its first.
+  pub readonly late_starts: List<Size> = [],
 }
   // Each question has one answer for each student, in the same order.
   claim every part in @questions { part.answers.size == @students.size }
   // There's always something to show, even in an exam that was read from an edited file.
   claim @students.size > 0 and @questions.size > 0
   claim every part in @questions { part.deductions.size > 0 }
+  claim every start in @late_starts { 0 < start < @students.size }
+  claim every at in 1..@late_starts.size { @late_starts[at - 1] < @late_starts[at] }
 
 // This isn't `pub`, or any module could read the names by encoding an exam.
 Exam is Json { is_saved = true }
@@ -94,6 +98,19 @@ pub fn Exam.apply(edit self, number: Size, change: Change) {
     :split(id, first, second) => part.split(id, first, second)
     :add(deduction) => part.add_deduction(deduction)
   }
+}
+
+// Puts one update's new papers at the end of the class list. `texts` has a row for each student,
+// with an answer for each question.
+pub fn Exam.add_papers(edit self, students: [Text], texts: [List<Text>]) {
+  require texts.size == students.size
+  require every row in texts { row.size == @questions.size }
+
+  if students.is_empty() { return }
+
+  @late_starts.push(@students.size)
+  @students.extend(students)
+  for number, edit part in @questions { part.add_answers(texts.map(row => row[number])) }
 }
 
 pub spec fn Exam.is_fully_marked(self, paper: Int) -> Bool {

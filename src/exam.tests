@@ -39,3 +39,21 @@ test "a split withholds a total until the answer has had its second look" {
   exam.apply(0, :mark(0, Set.of([2])))
   expect exam.outcome(0).grade?.total == 4
 }
+
+test "late papers wait at the end of the class list, and the saved exam knows which came together" {
+  var exam = with_ann_marked()
+  exam.add_papers(["Di", "Cy"], [["d1", "d2"], ["c1", ""]])
+  exam.add_papers([], [])
+  exam.add_papers(["Ed"], [["e1", "e2"]])
+
+  saved = Exam.decode(exam.encode())
+  expect saved.students == ["Ann", "Bo", "Di", "Cy", "Ed"] and saved.late_starts == [2, 4]
+  expect saved.questions[1].answers.map(answer => answer.text) == ["a2", "b2", "d2", "", "e2"]
+  expect saved.finished_count() == 1 and saved.outcome(0).grade?.total == 6
+}
+
+test "a saved exam whose late papers aren't in its class list is refused" {
+  damaged = each("[0]", "[2]", "[1,1]")
+  saved = sample().encode().replace(`"late_starts":[]`, `"late_starts":` + damaged)
+  expect Exam.decode(saved) fails json.Error { .. }
+}

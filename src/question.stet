@@ -280,6 +280,11 @@ fn Answer.send_back(edit self, id: Size, fault: Str) {
   _ = @carried.swap_remove(id)
 }
 
+// Adds the answers of papers that came late.
+pub fn Question.add_answers(edit self, texts: [Text]) {
+  @answers.append(texts.map(text => Answer { text }))
+}
+
 // Earlier versions let "No credit" be repriced or replaced. What they left under its key moves to
 // the next free one, and the answers that carried it still do.
 pub fn Question.restore_no_credit(edit self) {

@@ -1,6 +1,6 @@
 // The order in which one question's answers come up, and which of them return as consistency
-// checks. Both follow from the exam's seed, so they aren't saved, and are the same in every
-// sitting.
+// checks. Both follow from the exam's seed and from which papers joined it together, so they aren't
+// saved, and are the same in every sitting.
 import random
 import ./question { Question }
 
@@ -14,14 +14,30 @@ pub type Queue { pub readonly order: List<Size>, checks: Map<Size, Size> }
   claim every paper in @order { paper < @order.size }
 
 // Each question has its own order, so that a position gives away neither the class list nor who
-// wrote an earlier answer.
-pub fn Queue.new(part: Question, seed: Int, number: Size) -> Queue {
+// wrote an earlier answer. Each update's papers are queued as a class of their own, after the rest,
+// so that they move no earlier answer or check.
+pub fn Queue.new(part: Question, seed: Int, number: Size, late_starts: [Size] = []) -> Queue {
   claim result.order.size == part.answers.size
 
-  var rng = random.stream(seed, number)
-  var order: List<Size> = List.filled_by(part.answers.size, paper => paper)
-  rng.shuffle(edit order)
-  Queue { order, checks: plan_checks(part, order, edit rng) }
+  var queue = Queue { order: [], checks: Map() }
+  for start in late_starts { queue.extend_to(start, part, seed, number) }
+  queue.extend_to(part.answers.size, part, seed, number)
+  queue
+}
+
+// Adds the papers before `end` that it doesn't have yet, as one class.
+fn Queue.extend_to(edit self, end: Size, part: Question, seed: Int, number: Size) {
+  require @order.size <= end
+
+  // An exam's seed has 32 bits, so each class gets a seed of its own, and the first keeps the
+  // exam's.
+  start = @order.size
+  var rng = random.stream(i128(seed) + (i128(start) << 32), number)
+  var papers: List<Size> = List.filled_by(end - start, offset => start + offset)
+  rng.shuffle(edit papers)
+
+  for position, paper in plan_checks(part, papers, edit rng) { @checks[start + position] = paper }
+  @order.extend(papers)
 }
 
 // Answers from the first third return in the second half, when they've had time to be forgotten.

@@ -83,3 +83,37 @@ test "the order and the checks are those that earlier versions gave" {
     28, 5, 15, 17, 22,
   ]
 }
+
+type ClassSize = Int where 1 <= it <= 70
+type LateClasses = List<ClassSize> where it.size <= 4
+
+test "late papers take the next numbers, and get the checks that a class of their size would" (
+  seed: u32,
+  loaded: ClassSize,
+  late: LateClasses,
+) {
+  var before = Queue.new(class_of(loaded), seed, 0), starts = List<Size>()
+  for size in late {
+    start = before.order.size
+    starts.push(start)
+    after = Queue.new(class_of(start + size), seed, 0, starts)
+    expect after.order[..start] == before.order
+    expect after.order[start..].sorted() == List.filled_by(size, offset => Size(start + offset))
+
+    expect before.checks.all((position, paper) => after.checks.get(position) == paper)
+    expect after.checks.size - before.checks.size == if size < 3 { 0 } else { size.ceil_div(30) }
+    for position, paper in after.checks {
+      if before.checks.has(position) { continue }
+      expect start + size - size / 2 <= position < start + size
+      expect after.order[start..start + size / 3].has(paper)
+    }
+
+    before = after
+  }
+}
+
+test "late papers are shuffled anew for each question and each update" {
+  orders = [0, 1].map(number => Queue.new(class_of(60), 7, Size(number), [20, 40]).order)
+  shuffles = orders.flat_map(order => order.chunks(20).map(papers => papers.map(it => it % 20)))
+  expect Set.of(shuffles).size == 6 and not shuffles.any(papers => papers.is_sorted())
+}
