@@ -113,6 +113,13 @@ pub fn Exam.add_papers(edit self, students: [Text], texts: [List<Text>]) {
   for number, edit part in @questions { part.add_answers(texts.map(row => row[number])) }
 }
 
+// This isn't a `Change`, since nothing that's done on the screen may rewrite an answer.
+pub fn Exam.correct(edit self, number: Size, paper: Size, text: Str) {
+  require number < @questions.size
+
+  @questions[number].correct(paper, text)
+}
+
 pub spec fn Exam.is_fully_marked(self, paper: Int) -> Bool {
   every part in @questions {
     part.answers.get(paper) is some(answer) and answer.status is :marked

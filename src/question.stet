@@ -21,21 +21,36 @@ pub type Status = unseen | sent_back(List<Text>) | marked
 // Whether an answer got the same deductions when it came back as a consistency check.
 pub type Check = agreed | differed
 
+// What the queue has to remember of an answer that updates have corrected, so that they don't
+// change which checks are due.
+pub data Past { was_blank: Bool = false, was_confirmed: Bool = false }
+
 // An answer stores its deductions and never its score, so a score can't be out of date.
 pub data Answer {
   text: Text,
   carried: Set<Size> = Set(),
   status: Status = :unseen,
   check: Check? = none,
+  past: Past? = none,
 }
 
 pub fn Answer.is_marked(self) -> Bool { @status is :marked }
 
 pub fn Answer.is_waiting_blank(self) -> Bool { @text.is_empty() and not @is_marked() }
 
+pub fn Answer.began_blank(self) -> Bool { @text.is_empty() or @past?.was_blank == true }
+
+// Whether this text or an earlier one has ever had a mark.
+pub fn Answer.was_ever_confirmed(self) -> Bool {
+  @status is not :unseen or @past?.was_confirmed == true
+}
+
 // There's nothing to such an answer but its text.
 pub spec fn is_new(answer: Answer) -> Bool {
-  answer.status is :unseen and answer.carried.is_empty() and answer.check is none
+  answer.status is :unseen
+    and answer.carried.is_empty()
+    and answer.check is none
+    and answer.past is none
 }
 
 pub type Question {
@@ -283,6 +298,15 @@ fn Answer.send_back(edit self, id: Size, fault: Str) {
 // Adds the answers of papers that came late.
 pub fn Question.add_answers(edit self, texts: [Text]) {
   @answers.append(texts.map(text => Answer { text }))
+}
+
+// The answer waits as a new one, with this text. A check that it has had stays counted.
+pub fn Question.correct(edit self, paper: Size, text: Str) {
+  require paper < @answers.size, not text.is_empty()
+
+  before = @answers[paper]
+  past = Past { was_blank: before.began_blank(), was_confirmed: before.was_ever_confirmed() }
+  @answers[paper] = Answer { text, check: before.check, past }
 }
 
 // Earlier versions let "No credit" be repriced or replaced. What they left under its key moves to

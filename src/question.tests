@@ -83,3 +83,15 @@ test "a check compares deductions and not scores, and leaves the marks alone" {
   expect question.answers.map(answer => answer.check) == [:agreed, :differed, none]
   expect question.answers[1].carried == Set.of([0])
 }
+
+test "a corrected answer waits as a new one, even if it was sent back, and its check still counts" {
+  var question = marked_sample()
+  question.record_check(0, Set())
+  if each(false, true) { question.split(1, half, half) }
+  others = copy question.answers[1..]
+
+  question.correct(0, "one, in full")
+  answer = question.answers[0]
+  expect answer.text == "one, in full" and answer.status is :unseen and answer.carried.is_empty()
+  expect answer.check == :differed and question.answers[1..] == others
+}

@@ -41,9 +41,9 @@ fn Queue.extend_to(edit self, end: Size, part: Question, seed: Int, number: Size
 }
 
 // Answers from the first third return in the second half, when they've had time to be forgotten.
-// A blank one would test nothing.
+// A blank one would test nothing, and counting it once it's filled in would draw other checks.
 fn plan_checks(part: Question, order: [Size], edit rng: random.Rng) -> Map<Size, Size> {
-  early = order[..order.size / 3].filter(paper => not part.answers[paper].text.is_empty())
+  early = order[..order.size / 3].filter(paper => not part.answers[paper].began_blank())
   papers = rng.sample(early, order.size.ceil_div(answers_per_check))
   late: List<Size> = List.filled_by(order.size / 2, from_end => order.size - 1 - from_end)
 
@@ -63,11 +63,12 @@ pub fn Queue.check_at(self, part: Question, position: Size) -> Size? {
       and part.answers[@order[position]].status is :unseen
   }
 
+  // A check's turn is over once the answer there is confirmed, even if an update reopens that.
   paper = try @checks.get(position)
   earlier = part.answers[paper]
   is_due = earlier.is_marked()
     and earlier.check is none
-    and part.answers[@order[position]].status is :unseen
+    and not part.answers[@order[position]].was_ever_confirmed()
   if is_due { paper } else { none }
 }
 

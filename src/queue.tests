@@ -117,3 +117,38 @@ test "late papers are shuffled anew for each question and each update" {
   shuffles = orders.flat_map(order => order.chunks(20).map(papers => papers.map(it => it % 20)))
   expect Set.of(shuffles).size == 6 and not shuffles.any(papers => papers.is_sorted())
 }
+
+test "filling in and replacing answers moves no answer and no check" (
+  seed: u32,
+  is_blank: [Bool; 40],
+  corrected: List<u8>,
+) {
+  var part = Question.new("Q1", "", 5, [vague], is_blank.map(it => Text(if it { "" } else { "a" })))
+  before = Queue.new(part, seed, 0, [31])
+  for text in ["once", "twice"] {
+    for paper in corrected { part.correct(paper % 40, text) }
+    expect Queue.new(part, seed, 0, [31]) == before
+  }
+}
+
+test "a check that's still to come survives a correction of either answer" {
+  var part = class_of(3)
+  queue = Queue.new(part, 7, 0)
+  part.mark(queue.order[0], Set())
+  part.correct(queue.order[2], "other")
+  expect queue.check_at(part, 2) == queue.order[0]
+  part.correct(queue.order[0], "another")
+  expect queue.check_at(part, 2) is none
+  part.mark(queue.order[0], Set())
+  expect queue.check_at(part, 2) == queue.order[0]
+}
+
+test "a check that was left out doesn't come back when the answer in its place is corrected" {
+  var part = class_of(3)
+  queue = Queue.new(part, 7, 0)
+  for paper in reverse queue.order { part.mark(paper, Set()) }
+  for text in ["once", "twice"] {
+    part.correct(queue.order[2], text)
+    expect queue.check_at(part, 2) is none
+  }
+}
