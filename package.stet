@@ -8,5 +8,8 @@ limits src/main.stet
   only src/feedback may use src/exam.Exam.outcome
   only src/folder may use src/feedback.stet, src/exam.Exam.encode
   only src/main, src/sitting may use src/folder.stet
+  // Only the update command can look a name up, or change what the class wrote.
+  only src/update may use src/exam.Exam.rows_of, src/exam.Exam.correct, src/exam.Exam.add_papers
+  only src/main may use src/update.stet
   // The view can't work out where the consistency checks are.
   only src/app may use src/queue.stet

@@ -1,6 +1,7 @@
 // The whole exam. This is the only place that holds the students' names, and only `outcome` and
-// `encode` give them out. package.stet limits who may call those.
+// `encode` give them out, and `rows_of` looks them up. package.stet limits who may call those.
 import json { Json }
+import unicode
 import ./question { Deduction, Points, Question }
 
 // `seed` decides the order in which the answers are marked.
@@ -98,6 +99,13 @@ pub fn Exam.apply(edit self, number: Size, change: Change) {
     :split(id, first, second) => part.split(id, first, second)
     :add(deduction) => part.add_deduction(deduction)
   }
+}
+
+// Returns each name's row in the class list, or none if it isn't there.
+pub fn Exam.rows_of(self, names: [Text]) -> List<Size?> {
+  var rows = Map<Text, Size>()
+  for row, student in @students { rows[unicode.name_key(student)] = row }
+  names.map(name => rows.get(unicode.name_key(name)))
 }
 
 // Puts one update's new papers at the end of the class list. `texts` has a row for each student,

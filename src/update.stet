@@ -1,0 +1,52 @@
+// Compares a later answers file with an exam, and works out the exam that has both.
+import ./answers_file { Paper }
+import ./exam { Exam }
+
+// An answer in the file, by its line and its question's name.
+pub data Cell { line: Int, question: Text }
+
+// These are printed, so they hold no names or answers.
+pub type Difference = new_paper(line: Int) | filled_in(Cell) | replaced(Cell)
+
+// `differences` are in the order of the file's rows, and then of the exam's questions.
+pub data Merged { exam: Exam, differences: List<Difference> }
+
+// Every answer that would have been replaced.
+pub data Refusal { cells: List<Cell> }
+
+pub fn merge(before: Exam, papers: [Paper], may_replace: Bool) -> Merged {
+  require every paper in papers { paper.answers.size == before.questions.size }
+
+  rows = before.rows_of(papers.map(paper => paper.student))
+  var merged = Merged { exam: before, differences: [] }, late = List<Paper>()
+  for at, paper in papers {
+    if rows[at] is some(row) {
+      merged.correct_paper(row, paper)
+    } else {
+      late.push(paper)
+      merged.differences.push(:new_paper(paper.line))
+    }
+  }
+
+  cells = merged.replaced_cells()
+  if not may_replace and not cells.is_empty() { fail Refusal { cells } }
+
+  merged.exam.add_papers(late.map(paper => paper.student), late.map(paper => paper.answers))
+  merged
+}
+
+fn Merged.correct_paper(edit self, row: Size, paper: Paper) {
+  for number, text in paper.answers {
+    part = @exam.questions[number]
+    stored = part.answers[row].text
+    if text.is_empty() or text == stored { continue }
+
+    cell = Cell { line: paper.line, question: part.name }
+    @differences.push(if stored.is_empty() { :filled_in(cell) } else { :replaced(cell) })
+    @exam.correct(number, row, text)
+  }
+}
+
+fn Merged.replaced_cells(self) -> List<Cell> {
+  @differences.filter_map(difference => if difference is :replaced(cell) { cell } else { none })
+}
