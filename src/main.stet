@@ -1,5 +1,6 @@
 // rubric load FOLDER ANSWERS RUBRIC
 // rubric mark FOLDER
+// rubric update FOLDER ANSWERS [--replace]
 import cli
 import io
 import json
@@ -11,13 +12,20 @@ import ./answers_file
 import ./folder
 import ./rubric_file
 import ./sitting { Sitting }
+import ./update
 
 // Marks a class's short answers by a rubric, one question at a time.
 type Command =
   | load(folder: cli.File, answers: cli.File, rubric: cli.File)  // start an exam in FOLDER
   | mark(folder: cli.File)                                       // mark the exam in FOLDER
+  | update(folder: cli.File, answers: cli.File, UpdateOptions)   // add late papers and corrections
+
+data UpdateOptions {
+  may_replace: Bool,  // replace written answers that differ
+}
 
 Command is cli.Cli
+UpdateOptions is cli.Cli { may_replace as "--replace" }
 
 // Marks and feedback are written only by the functions whose claims say what they write.
 claim never uses files except [files.read, folder.create, folder.lock, folder.save, folder.release]
@@ -52,16 +60,57 @@ fn load(into: Path, answers: Path, rubric: Path) {
     fail Failure { message: "can't save the exam: {e.unquoted()}" }
   }
 
-  for column in loaded.unused_columns {
-    Log.line("rubric: the column {column} isn't in the rubric, so it won't be marked")
-  }
-
+  report_unused(loaded.unused_columns)
   papers = loaded.exam.paper_count().with_noun("paper", "papers")
   Console.print("Loaded {papers} with {sections.size.with_noun("question", "questions")}.")
 }
 
+fn update_exam(place: Path, answers: Path, options: UpdateOptions) {
+  text = read_input(answers)
+  _lock = lock_exam(place)
+  var opened = open_exam(place)
+  questions = opened.exam.questions.map(part => part.name)
+  contents = answers_file.read_papers(text, questions) catch rubric_file.Problem(e) {
+    fail Failure { message: "{answers.display()}: {e.message}" }
+  }
+
+  merged = update.merge(opened.exam, contents.papers, options.may_replace) catch e {
+    cells = e.cells.map(cell => cell.label()).join("; ")
+    fail Failure {
+      message: "{answers.display()}: these answers differ from the exam's, and need --replace: {cells}",
+    }
+  }
+
+  var removed: Size = 0
+  if not merged.differences.is_empty() {
+    folder.save(place, opened.exam, merged.exam, edit opened.expected, edit removed) catch e {
+      report_removals(removed, "that the update would put out of date")
+      fail Failure { message: "can't save the update: {e.unquoted()}" }
+    }
+  }
+
+  report_unused(contents.unused_columns)
+  Console.print(update.report(merged.differences, removed))
+}
+
+fn report_unused(columns: [Text]) {
+  for column in columns {
+    Log.line("rubric: the column {column} isn't in the rubric, so it won't be marked")
+  }
+}
+
 fn read_input(file: Path) -> Text {
   io.read_text(file) catch e { fail Failure { message: e.unquoted() } }
+}
+
+fn lock_exam(place: Path) -> io.Lock {
+  folder.lock(place) catch e {
+    if e.reason is :busy {
+      fail Failure { message: "that exam is being marked in another window" }
+    }
+
+    fail Failure { message: "can't open the exam: {e.unquoted()}" }
+  }
 }
 
 fn open_exam(from: Path) -> folder.Opened {
@@ -90,14 +139,7 @@ fn run_on_screen(edit current: Sitting, place: Path) -> ui.Ending {
 }
 
 fn mark(place: Path) -> ui.Ending {
-  _lock = folder.lock(place) catch e {
-    if e.reason is :busy {
-      fail Failure { message: "that exam is being marked in another window" }
-    }
-
-    fail Failure { message: "can't open the exam: {e.unquoted()}" }
-  }
-
+  _lock = lock_exam(place)
   var current = Sitting.new(open_exam(place), place)
   ending = run_on_screen(edit current, place) catch e {
     save_at_end(edit current, place)
@@ -110,18 +152,19 @@ fn mark(place: Path) -> ui.Ending {
 
 // A save may have failed, or been cut short by a signal.
 fn save_at_end(edit current: Sitting, place: Path) {
+  why = "that the latest marks put out of date"
   current.save(place) catch e {
-    report_removals(current.removed_count())
+    report_removals(current.removed_count(), why)
     fail Failure { message: "the latest marks weren't saved: {e.unquoted()}" }
   }
 
-  report_removals(current.removed_count())
+  report_removals(current.removed_count(), why)
 }
 
-fn report_removals(count: Size) {
+fn report_removals(count: Size, why: Str) {
   if count == 0 { return }
   files = count.with_noun("feedback file", "feedback files")
-  io.print_error("rubric: removed {files} that the latest marks put out of date")
+  io.print_error("rubric: removed {files} {why}")
 }
 
 fn run(command: Command) -> u8 {
@@ -133,6 +176,10 @@ fn run(command: Command) -> u8 {
     :mark(place) => match mark(place.path()) {
       :quit => 0
       :interrupted => 130  // as a shell reports Ctrl-C
+    }
+    :update(place, answers, options) => {
+      update_exam(place.path(), answers.path(), options)
+      0
     }
   }
 }

@@ -1,8 +1,9 @@
 // These tests run the real main on a simulated machine.
+import csv
 import extra/tui
 import server/scenarios {
-  CommandResult, HostProcess, becomes_true, read_file, run_command, power_loss, set_disk_fault,
-  remove_file, wait, start_command, write_file,
+  CommandResult, HostProcess, becomes_true, main_host, read_file, run_command, power_loss,
+  set_disk_fault, remove_file, wait, start_command, write_file,
 }
 
 const load_command = "load exam answers.csv rubric.txt"
@@ -332,5 +333,277 @@ test "feedback that's removed by the last save, after Ctrl-C, is reported too" w
     expect process.wait_for_exit(5s) == 130
     expect released_totals() == ["Total: 5/5"]
     expect process.stderr().contains("removed 2 feedback files")
+  })
+}
+
+// Updates
+
+const update_command = "update exam late.csv"
+const ann_sheet = "exam/feedback/01-ann.txt"
+const bo_sheet = "exam/feedback/02-bo.txt"
+const totals_table = "exam/feedback/totals.csv"
+const cy_row = "Cy,ice #C,speed #C"
+
+fn write_late(rows: Str) { write_file("late.csv", "student,Q1,Q2\n{rows}\n") }
+
+fn expect_update(flags: Str, lines: [Str]) {
+  expect run_command("{update_command} {flags}".trim())
+    == CommandResult { stdout: "{lines.join("\n")}\n" }
+}
+
+fn all_files() -> Map<Text, List<u8>> { main_host().edit_disk(disk => copy disk.files) }
+
+fn feedback_paths() -> List<Text> {
+  all_files().keys().filter(path => path.starts_with("exam/feedback/")).sorted()
+}
+
+// Types the keys, and returns the screen once it has settled.
+fn screen_after(process: HostProcess, keys: Str) -> Text {
+  process.type_text(keys)
+  wait(200ms)
+  screen(process)
+}
+
+// Goes from the overview through all that's waiting, and gives key 1 to the `faulty` texts.
+fn mark_waiting(process: HostProcess, papers: Size, faulty: [Str] = []) {
+  var shown = screen(process)
+  while not shown.contains("{papers} of {papers} papers") {
+    shown =
+      screen_after(process, if faulty.any(text => shown.contains(text)) { "1\r" } else { "\r" })
+  }
+}
+
+// Writes the feedback from the overview, and returns the table's last column.
+fn release_totals(process: HostProcess) -> List<Text> {
+  expect screen_after(process, "f").contains("Wrote")
+  table = read_file(totals_table) else panic("it was just written")
+  csv.rows(table, ',')[1..].map(cells => cells[3])
+}
+
+// Ann and Bo are marked and have their feedback. Returns the sitting, at the overview.
+fn mark_ann_and_bo(bo_answers: Str = "ice #B,speed #B") -> HostProcess {
+  write_file("rubric.txt", "Q1 (4) Why?\n-2 No density\nQ2 (3) How fast?\n-1 Units\n")
+  write_file("answers.csv", "student,Q1,Q2\nAnn,ice #A,speed #A\nBo,{bo_answers}\n")
+  expect run_command(load_command).exit_code == 0
+  process = resume()
+  mark_waiting(process, 2, ["ice #A", "speed #B"])
+  expect release_totals(process)[0] == "5"
+  process
+}
+
+// From the overview.
+const open_q1 = "\x1b[A\r"
+const open_q2 = "\x1b[B\r"
+
+fn add_cy(removed: Size) {
+  write_late(cy_row)
+  counts = "Added: 1. Filled in: 0. Replaced: 0. Feedback files removed: {removed}."
+  expect_update("", ["line 2: new paper", counts])
+}
+
+test "a late paper waits last, under today's deductions, and follows later prices" with scenarios {
+  with_files(() => {
+    first = mark_ann_and_bo()
+    _ = screen_after(first, "{open_q1}11r3\r\x1b")
+    expect release_totals(first) == ["4", "6"]
+    quit(first)
+
+    sheets = [read_file(ann_sheet), read_file(bo_sheet)]
+    add_cy(removed: 1)
+    expect feedback_paths() == [ann_sheet, bo_sheet]
+    expect [read_file(ann_sheet), read_file(bo_sheet)] == sheets
+
+    process = resume()
+    expect screen(process).contains("2 of 3 papers")
+      and not screen(process).contains("doesn't match")
+    expect release_totals(process) == ["4", "6", "withheld"]
+    for keys in ["1\r", "\r"] {
+      shown = screen_after(process, "\r")
+      expect shown.contains("Answer 3 (new)") and shown.contains("#C")
+      press(process, keys, "is finished")
+    }
+
+    expect release_totals(process) == ["4", "6", "4"]
+    _ = screen_after(process, "{open_q1}11r1\r\x1b")
+    expect release_totals(process) == ["6", "6", "6"]
+  })
+}
+
+test "the same answers, and blank cells, are nothing to update" with scenarios {
+  with_files(() => {
+    quit(mark_ann_and_bo())
+    write_file("late.csv", "student,Q2,Q1\nBO,, ice #B \nann, speed #A , ice #A \n")
+    before = all_files()
+    expect_update(each("", "--replace"), ["Nothing to update."])
+    expect all_files() == before
+  })
+}
+
+test "a blank answer that's filled in opens as new, under its old number" with scenarios {
+  with_files(() => {
+    first = mark_ann_and_bo(bo_answers: ",")
+    expect release_totals(first) == ["5", "0"]
+    number = if screen_after(first, open_q1).contains("(blank)") { 1 } else { 2 }
+    quit(first)
+
+    write_late("Bo,ice #B,")
+    counts = "Added: 0. Filled in: 1. Replaced: 0. Feedback files removed: 2."
+    expect_update("", ["line 2, Q1: filled in", counts])
+    expect feedback_paths() == [ann_sheet]
+
+    process = resume()
+    shown = screen_after(process, "\r")
+    expect shown.contains("Answer {number} (new)") and shown.contains("ice #B")
+    expect not shown.contains("[x]")
+    press(process, "\r", "2 of 2 papers")
+    expect release_totals(process) == ["5", "4"]
+  })
+}
+
+test "an answer is replaced only with --replace, and without it nothing is added" with scenarios {
+  with_files(() => {
+    quit(mark_ann_and_bo())
+    write_late("{cy_row}\nAnn,ice in full,speed #A")
+    before = all_files()
+    expect_refusal(update_command, "--replace: line 3, Q1")
+    expect all_files() == before
+
+    counts = "Added: 1. Filled in: 0. Replaced: 1. Feedback files removed: 2."
+    lines: List<Str> = ["line 2: new paper", "line 3, Q1: replaced", counts]
+    expect_update("--replace", lines)
+    expect feedback_paths() == [bo_sheet]
+
+    process = resume()
+    mark_waiting(process, 3)
+    expect release_totals(process) == ["7", "6", "7"]
+    quit(process)
+    expect_update("--replace", ["Nothing to update."])
+  })
+}
+
+test "a refusal gives every answer that differs, and no name or text" with scenarios {
+  with_files(() => {
+    quit(mark_ann_and_bo(bo_answers: ",speed #B"))
+    write_file("late.csv", "student,Q2,Q1\nBo,\"w\nx\",y\nAnn,z,z\n")
+    cells = "line 2, Q2; line 4, Q1; line 4, Q2"
+    expect run_command(update_command) == CommandResult {
+      exit_code: 1,
+      stderr: "rubric: late.csv: these answers differ from the exam's, and need --replace: {cells}\n",
+    }
+  })
+}
+
+fn words_on(process: HostProcess) -> Text { screen(process).words().list().join(" ") }
+
+test "a second look stays first after an update, until its answer is replaced" with scenarios {
+  with_files(() => {
+    first = mark_ann_and_bo()
+    press(first, "{open_q1}11s\r1\r\rWrong\r2\r\r", "1 answer is waiting")
+    quit(first)
+    add_cy(removed: 0)
+
+    second = resume()
+    press(second, open_q1, "(second look)")
+    expect screen(second).contains("ice #A")
+    quit(second)
+
+    write_late("Ann,ice in full,")
+    expect run_command("{update_command} --replace").exit_code == 0
+    third = resume()
+    expect words_on(third).contains("Q1 Why? 1/3 0")
+    shown = screen_after(third, open_q1)
+    expect shown.contains("(new)") and shown.contains("ice in full")
+    expect not shown.contains("before the split")
+  })
+}
+
+// As the version before `update` saved it. Its queue is in this order, and the first ten are
+// marked.
+const old_order = [
+  10, 19, 4, 16, 18, 0, 5, 12, 25, 13, 20, 28, 23, 6, 30, 29, 7, 15, 17, 14, 11, 3, 9, 2, 1, 22, 26,
+  27, 24, 8, 21,
+]
+
+fn write_old_exam() {
+  students = List.filled_by(31, paper => "\"Pupil{paper}\"").join(",")
+  answers = List.filled_by(31, paper => {
+    status = if old_order[..10].has(paper) { "marked" } else { "unseen" }
+    "\{\"text\":\"ice #{paper}.\",\"carried\":[],\"status\":\"{status}\"}"
+  })
+
+  layout = `{"students":[STUDENTS],"questions":[{"name":"Q1","prompt":"Why?","maximum":4,`
+    + `"deductions":[{"fault":"No credit","cost":4,"comment":""}],"answers":[ANSWERS]}],"seed":7}`
+  saved = layout.replace("STUDENTS", students).replace("ANSWERS", answers.join(","))
+  write_file("exam/marks.json", saved)
+}
+
+test "an exam that was begun before keeps its numbers and its checks through updates"
+    with scenarios {
+  with_files(() => {
+    write_old_exam()
+    for (first, count) in [(31, 4), (35, 1)] {
+      rows = List.filled_by(count, at => "Pupil{first + at},ice #{first + at}.\n")
+      write_file("late.csv", "student,Q1\n{rows.join("")}")
+      expect run_command(update_command).exit_code == 0
+    }
+
+    process = resume()
+    var order = List<Int>(), checked = List<Int>()
+    var shown = screen_after(process, "\r{"\x1b[D".repeat(10)}")
+    while shown.cut_text("ice #").1 is some(rest) {
+      expect shown.contains("Answer {order.size + 1} (")
+      paper = rest.cut('.').0.to_int() else panic("{shown}")
+      if order.has(paper) { checked.push(paper) } else { order.push(paper) }
+      shown = screen_after(process, if order.size <= 10 { "\x1b[C" } else { "\r" })
+    }
+
+    expect order[..31] == old_order and order[31..35].sorted() == [31, 32, 33, 34]
+    expect order[35..] == [35] and checked == [4, 10, order[31]]
+    expect words_on(process).contains("36/36 0 3/3")
+    quit(process)
+
+    write_file("late.csv", "student,Q1\nPupil{checked[each(0..3)]},ice in full\n")
+    expect run_command("{update_command} --replace").exit_code == 0
+    last = resume()
+    press(last, "\r", "ice in full")
+    press(last, "\r", "Q1 is finished")
+    expect words_on(last).contains("36/36 0 3/3")
+  })
+}
+
+fn expect_update_refusal(command: Str, message: Str) {
+  before = all_files()
+  expect_refusal(command, message)
+  expect all_files() == before
+}
+
+test "an update of an open, missing or damaged exam, or from a bad file, changes nothing"
+    with scenarios {
+  with_files(() => {
+    process = mark_ann_and_bo()
+    write_late(cy_row)
+    expect_update_refusal(update_command, "being marked in another window")
+    quit(process)
+
+    expect_update_refusal("update lost late.csv", "can't open the exam")
+    expect not main_host().edit_disk(disk => disk.is_folder("lost"))
+    expect_update_refusal("update exam lost.csv", "lost.csv: no such file")
+    write_file("late.csv", "student,Q1\nCy,ice #C\n")
+    expect_update_refusal(update_command, "late.csv: no column is called Q2")
+    write_late("{cy_row}\ncy,a,b")
+    expect_update_refusal(update_command, "late.csv: line 3: there's already a student called cy")
+
+    write_late(cy_row)
+    write_file("exam/marks.json", "[]")
+    expect_update_refusal(update_command, "marks.json is damaged")
+  })
+}
+
+test "an update reports a column that won't be marked, even if nothing differs" with scenarios {
+  with_files(() => {
+    expect run_command(load_command).exit_code == 0
+    write_file("late.csv", "student,Q1,Q2\n{each("Ann", "Cy")},It floats.,b\n")
+    result = run_command(update_command)
+    expect result.exit_code == 0 and result.stderr.contains("the column Q2 isn't in the rubric")
   })
 }

@@ -5,6 +5,8 @@ import ./exam { Exam }
 // An answer in the file, by its line and its question's name.
 pub data Cell { line: Int, question: Text }
 
+pub fn Cell.label(self) -> Text { "line {@line}, {@question}" }
+
 // These are printed, so they hold no names or answers.
 pub type Difference = new_paper(line: Int) | filled_in(Cell) | replaced(Cell)
 
@@ -49,4 +51,21 @@ fn Merged.correct_paper(edit self, row: Size, paper: Paper) {
 
 fn Merged.replaced_cells(self) -> List<Cell> {
   @differences.filter_map(difference => if difference is :replaced(cell) { cell } else { none })
+}
+
+// What to print, given how many feedback files the update removed.
+pub fn report(differences: [Difference], removed: Size) -> Text {
+  if differences.is_empty() { return "Nothing to update." }
+
+  lines = differences.map(difference => match difference {
+    :new_paper(line) => "line {line}: new paper\n"
+    :filled_in(cell) => "{cell.label()}: filled in\n"
+    :replaced(cell) => "{cell.label()}: replaced\n"
+  })
+
+  added = differences.count(difference => difference is :new_paper(_))
+  filled_in = differences.count(difference => difference is :filled_in(_))
+  replaced = differences.count(difference => difference is :replaced(_))
+  counts = "Added: {added}. Filled in: {filled_in}. Replaced: {replaced}."
+  "{lines.join("")}{counts} Feedback files removed: {removed}."
 }
