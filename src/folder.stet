@@ -76,9 +76,19 @@ fn names_in(sheets: Path) -> Set<Text>? {
 
 fn withdraw(sheets: Path, was: Exam, now: Exam, edit removed: Size) {
   present = names_in(sheets) else return
+  remove_files(sheets, outdated_names(present, was, now), edit removed)
+}
+
+fn outdated_names(present: Set<Text>, was: Exam, now: Exam) -> List<Text> {
   current = Set.of(feedback.files(now))
   stale = feedback.files(was).filter(file => present.has(file.name) and not current.has(file))
-  remove_files(sheets, stale.map(file => file.name), edit removed)
+  stale.map(file => file.name)
+}
+
+// How many feedback files `save` would remove.
+pub fn outdated_count(folder: Path, was: Exam, now: Exam) -> Size {
+  present = names_in(feedback_folder(folder)) else return 0
+  outdated_names(present, was, now).size
 }
 
 // A withheld paper can still have a sheet if marks.json was restored.

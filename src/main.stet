@@ -1,6 +1,6 @@
 // rubric load FOLDER ANSWERS RUBRIC
 // rubric mark FOLDER
-// rubric update FOLDER ANSWERS [--replace]
+// rubric update FOLDER ANSWERS [--replace] [--dry-run]
 import cli
 import io
 import json
@@ -22,10 +22,11 @@ type Command =
 
 data UpdateOptions {
   may_replace: Bool,  // replace written answers that differ
+  is_dry_run: Bool,   // say what would change, and change nothing
 }
 
 Command is cli.Cli
-UpdateOptions is cli.Cli { may_replace as "--replace" }
+UpdateOptions is cli.Cli { may_replace as "--replace", is_dry_run as "--dry-run" }
 
 // Marks and feedback are written only by the functions whose claims say what they write.
 claim never uses files except [files.read, folder.create, folder.lock, folder.save, folder.release]
@@ -82,15 +83,31 @@ fn update_exam(place: Path, answers: Path, options: UpdateOptions) {
   }
 
   var removed: Size = 0
-  if not merged.differences.is_empty() {
-    folder.save(place, opened.exam, merged.exam, edit opened.expected, edit removed) catch e {
-      report_removals(removed, "that the update would put out of date")
-      fail Failure { message: "can't save the update: {e.unquoted()}" }
-    }
+  save_update(place, edit opened, merged, options.is_dry_run, edit removed) catch e {
+    report_removals(removed, "that the update would put out of date")
+    fail Failure { message: "can't save the update: {e.unquoted()}" }
   }
 
   report_unused(contents.unused_columns)
   Console.print(update.report(merged.differences, removed))
+  if options.is_dry_run { Console.print("Dry run: nothing was changed.") }
+}
+
+// A dry run only counts the feedback files that would be removed.
+fn save_update(
+  place: Path,
+  edit opened: folder.Opened,
+  merged: update.Merged,
+  is_dry_run: Bool,
+  edit removed: Size,
+) {
+  if merged.differences.is_empty() { return }
+
+  if is_dry_run {
+    removed = folder.outdated_count(place, opened.exam, merged.exam)
+  } else {
+    folder.save(place, opened.exam, merged.exam, edit opened.expected, edit removed)
+  }
 }
 
 fn report_unused(columns: [Text]) {

@@ -342,6 +342,7 @@ const update_command = "update exam late.csv"
 const ann_sheet = "exam/feedback/01-ann.txt"
 const bo_sheet = "exam/feedback/02-bo.txt"
 const totals_table = "exam/feedback/totals.csv"
+const dry_run_line = "Dry run: nothing was changed."
 const cy_row = "Cy,ice #C,speed #C"
 
 fn write_late(rows: Str) { write_file("late.csv", "student,Q1,Q2\n{rows}\n") }
@@ -435,6 +436,7 @@ test "the same answers, and blank cells, are nothing to update" with scenarios {
     write_file("late.csv", "student,Q2,Q1\nBO,, ice #B \nann, speed #A , ice #A \n")
     before = all_files()
     expect_update(each("", "--replace"), ["Nothing to update."])
+    expect_update("--dry-run", ["Nothing to update.", dry_run_line])
     expect all_files() == before
   })
 }
@@ -465,11 +467,12 @@ test "an answer is replaced only with --replace, and without it nothing is added
     quit(mark_ann_and_bo())
     write_late("{cy_row}\nAnn,ice in full,speed #A")
     before = all_files()
-    expect_refusal(update_command, "--replace: line 3, Q1")
-    expect all_files() == before
+    expect_update_refusal(update_command, "--replace: line 3, Q1")
 
     counts = "Added: 1. Filled in: 0. Replaced: 1. Feedback files removed: 2."
     lines: List<Str> = ["line 2: new paper", "line 3, Q1: replaced", counts]
+    expect_update("--replace --dry-run", lines + [dry_run_line])
+    expect all_files() == before
     expect_update("--replace", lines)
     expect feedback_paths() == [bo_sheet]
 
@@ -574,6 +577,7 @@ test "an exam that was begun before keeps its numbers and its checks through upd
 fn expect_update_refusal(command: Str, message: Str) {
   before = all_files()
   expect_refusal(command, message)
+  expect run_command("{command} --dry-run") == run_command(command)
   expect all_files() == before
 }
 
@@ -605,5 +609,29 @@ test "an update reports a column that won't be marked, even if nothing differs" 
     write_file("late.csv", "student,Q1,Q2\n{each("Ann", "Cy")},It floats.,b\n")
     result = run_command(update_command)
     expect result.exit_code == 0 and result.stderr.contains("the column Q2 isn't in the rubric")
+  })
+}
+
+test "a dry run counts only the feedback that's there, as the real run does" with scenarios {
+  with_files(() => {
+    quit(mark_ann_and_bo())
+    remove_file(each(ann_sheet, bo_sheet, totals_table))
+    write_late(each(cy_row, "Ann,x,y", "Bo,,x\nAnn,y,"))
+    before = all_files()
+    dry = run_command("{update_command} --replace --dry-run")
+    expect all_files() == before
+
+    real = run_command("{update_command} --replace")
+    expect dry == CommandResult { stdout: "{real.stdout}{dry_run_line}\n" }
+    expect real.stdout.ends_with("removed: {before.size - all_files().size}.\n")
+  })
+}
+
+test "feedback that can't be read stops an update, and its dry run too" with scenarios {
+  with_files(() => {
+    quit(mark_ann_and_bo())
+    write_late(cy_row)
+    main_host().edit_disk(disk => disk.denied = ["exam/feedback"])
+    expect_update_refusal(update_command, "can't save the update: exam/feedback")
   })
 }
