@@ -65,6 +65,14 @@ pub fn save(folder: Path, was: Exam, now: Exam, edit expected: Expected, edit re
   expected.seen = expected.tried
 }
 
+// A save that was cut short can leave its marks.json in place, but not safe from a power cut. This
+// makes it safe, and changes no file.
+pub fn sync(folder: Path) {
+  claim never uses files except [io.sync]
+
+  io.sync(folder)
+}
+
 // Returns none if there's no such folder.
 fn names_in(sheets: Path) -> Set<Text>? {
   names = io.list_names(sheets) catch io.Error { reason: :missing | :not_folder, .. } {

@@ -29,7 +29,15 @@ Command is cli.Cli
 UpdateOptions is cli.Cli { may_replace as "--replace", is_dry_run as "--dry-run" }
 
 // Marks and feedback are written only by the functions whose claims say what they write.
-claim never uses files except [files.read, folder.create, folder.lock, folder.save, folder.release]
+claim never uses files except [
+  files.read,
+  folder.create,
+  folder.lock,
+  folder.save,
+  folder.sync,
+  folder.release,
+]
+
 claim never uses folder.release except [Sitting.release]
 
 type Failure { message: Text }
@@ -101,7 +109,11 @@ fn save_update(
   is_dry_run: Bool,
   edit removed: Size,
 ) {
-  if merged.differences.is_empty() { return }
+  if merged.differences.is_empty() {
+    // This may be the second try of an update that got as far as its last step.
+    if not is_dry_run { folder.sync(place) }
+    return
+  }
 
   if is_dry_run {
     removed = folder.outdated_count(place, opened.exam, merged.exam)

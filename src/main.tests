@@ -635,3 +635,74 @@ test "feedback that can't be read stops an update, and its dry run too" with sce
     expect_update_refusal(update_command, "can't save the update: exam/feedback")
   })
 }
+
+test "an update that can't be saved says what it removed, and can be repeated" with scenarios {
+  with_files(() => {
+    quit(mark_ann_and_bo())
+    write_late(cy_row)
+    room = main_host().edit_disk(disk => replace(edit disk.max_file_size, 0))
+    result = run_command(update_command)
+    expect result.exit_code == 1 and result.stdout == ""
+    expect result.stderr.contains("removed 1 feedback file ") and read_file(totals_table) is none
+
+    main_host().edit_disk(disk => disk.max_file_size = room)
+    process = resume()
+    expect release_totals(process) == ["5", "6"]
+    quit(process)
+    add_cy(removed: 1)
+    expect_update("", ["Nothing to update."])
+    press(resume(), "", "2 of 3 papers")
+  })
+}
+
+test "wherever the disk fails an update, it counts the files that it removed" with scenarios {
+  with_files(() => {
+    quit(mark_ann_and_bo())
+    write_late("Ann,x,\nBo,,y")
+    good_changes = each(0..12)
+    main_host().edit_disk(disk => disk.failing_changes = [good_changes])
+    result = run_command("{update_command} --replace")
+
+    lost = 3 - feedback_paths().size
+    if result.exit_code == 0 {
+      expect lost == 3 and result.stdout.ends_with("removed: 3.\n")
+    } else {
+      expect result.exit_code == 1 and result.stdout == ""
+      expect result.stderr.contains("removed {lost} feedback file") == (lost > 0)
+    }
+  })
+}
+
+test "an update goes in whole or not at all, and lasts once a run has succeeded" with scenarios {
+  with_files(() => {
+    expect run_command(load_command).exit_code == 0
+    write_file("late.csv", "student,Q1\nCy,It sinks.\nAnn,It melts.\n")
+    scenarios.check_all_or_nothing("{update_command} --replace")
+  })
+}
+
+test "whatever fails during an update, no feedback outlasts the marks that it's from"
+    with scenarios {
+  with_files(() => {
+    quit(mark_ann_and_bo())
+    write_late("{cy_row}\nAnn,ice in full,")
+    (marks, sheet) = (read_file("exam/marks.json"), read_file(bo_sheet))
+    simulate(() => _ = run_command("{update_command} --replace"))
+    power_loss()
+
+    expect read_file(bo_sheet) == sheet
+    if read_file("exam/marks.json") != marks {
+      expect feedback_paths() == [bo_sheet]
+      expect_update("", ["Nothing to update."])
+    }
+  })
+}
+
+test "two updates at the same time don't lose each other's papers" with scenarios {
+  with_files(() => {
+    expect run_command(load_command).exit_code == 0
+    write_file("late.csv", "student,Q1\nCy,It sinks.\n")
+    write_file("later.csv", "student,Q1\nDi,It melts.\nCy,It sinks.\n")
+    scenarios.check_concurrent(update_command, "update exam later.csv", busy: ["another window"])
+  })
+}
