@@ -6,6 +6,7 @@ import extra/tui
 import ./answers_file
 import ./question { Deduction, Question }
 import ./rubric_file
+import ./update
 
 with Fs, Disk, FileInfo, FileControl = FakeDisk.new()
 
@@ -171,6 +172,8 @@ fn Model.new() -> Model {
   Model { questions: [ice, speed] }
 }
 
+fn Model.paper_count(self) -> Size { @questions[0].answers.size }
+
 fn ModelQuestion.score(self, carried: Set<Size>) -> Int {
   max(@maximum - carried.keys().sum(id => @faults[id].cost), 0)
 }
@@ -201,7 +204,7 @@ fn ModelQuestion.feedback(self, paper: Size) -> Text {
 // What would be right to release now.
 fn Model.feedback(self) -> Map<Text, Text> {
   var files = Map<Text, Text>(), table = "student,Q1,Q2,total"
-  for paper in 0..class_size {
+  for paper in 0..@paper_count() {
     if @scores(paper) is some(scores) {
       parts = @questions.map(part => part.feedback(paper)).join("")
       files["0{paper + 1}-pupil{paper}.txt"] = "Pupil{paper}\nTotal: {scores.sum()}/8\n{parts}"
@@ -268,6 +271,7 @@ type Step =
   | add(cost: Small)
   | release
   | restart(Small)
+  | update(first: Small, count: Small, version: Small)
 
 // With more deductions than this, the list scrolls and the digits run out.
 const max_faults = 10
@@ -325,6 +329,31 @@ fn split(edit desk: Desk, edit model: Model, choice: Size, first: Int, second: I
   }
 }
 
+// Closes the exam, updates it with a run of pupils who may be known or late, and opens it again.
+fn update_exam(edit desk: Desk, edit model: Model, first: Size, count: Size, version: Size) {
+  var text = "student,Q1,Q2\n"
+  for paper in first..=first + count {
+    // Version 0 is the text that was loaded, and every even one goes back to it in Q2.
+    cells = ["ice #{paper}{"+".repeat(version)}.", "speed #{paper}{"+".repeat(version % 2)}."]
+    text.add("Pupil{paper},{cells[0]},{cells[1]}\n")
+    for number, edit part in model.questions {
+      fresh = ModelAnswer { text: cells[number] }
+      if paper == part.answers.size {
+        part.answers.push(fresh)
+      } else if part.answers[paper].text != fresh.text {
+        part.answers[paper] = ModelAnswer { ..fresh, has_agreed: part.answers[paper].has_agreed }
+      }
+    }
+  }
+
+  var opened = folder.open(exam_folder), removed: Size = 0
+  papers = answers_file.read_papers(text, ["Q1", "Q2"]).papers
+  merged = update.merge(opened.exam, papers, may_replace: true)
+  folder.save(exam_folder, opened.exam, merged.exam, edit opened.expected, edit removed)
+  desk = Desk.resume()
+  (model.shown, model.ticks, model.shown_up) = (none, Set(), [])
+}
+
 fn take_step(edit desk: Desk, edit model: Model, step: Step) {
   has_unconfirmed_ticks = model.ticks != model.opening_ticks()
   match step {
@@ -374,7 +403,7 @@ fn take_step(edit desk: Desk, edit model: Model, step: Step) {
       (model.shown, model.ticks) = (none, Set())
       if finished > 0 {
         expect screen.contains("Wrote {finished} sheet")
-        expect screen.contains("Withheld: {class_size - finished}.")
+        expect screen.contains("Withheld: {model.paper_count() - finished}.")
         model.files = model.feedback()
       }
     }
@@ -384,6 +413,7 @@ fn take_step(edit desk: Desk, edit model: Model, step: Step) {
       desk = Desk.resume()
       (model.shown, model.ticks, model.shown_up) = (none, Set(), [])
     }
+    :update(first, count, version) => update_exam(edit desk, edit model, first, count, version)
   }
 
   // Only the teacher's own ticking takes an answer away from the ticks that it opens with.
@@ -404,7 +434,9 @@ fn expect_screen(screen: Str, model: Model) {
   expect not screen.lower_ascii().contains("pupil") and not screen.contains(stale_warning)
   expect model.find_answer(screen) == model.shown
   shown = model.shown else {
-    expect screen.contains("{model.finished_count()} of {class_size} papers are fully marked")
+    expect screen.contains(
+      "{model.finished_count()} of {model.paper_count()} papers are fully marked"
+    )
     return
   }
 
@@ -486,10 +518,11 @@ test "any marking agrees with the model, on the screen and in the folder, and ca
   take_step(edit desk, edit model, :confirm)
   for step in steps { take_step(edit desk, edit model, step) }
 
-  // Each question takes an Enter to open it, one for its check and one for each answer.
-  for _ in 0..2 * (class_size + 2) + 2 { take_step(edit desk, edit model, :confirm) }
+  // Each question takes an Enter to open it, one for each of up to two checks and one for each
+  // answer.
+  for _ in 0..2 * (model.paper_count() + 3) + 2 { take_step(edit desk, edit model, :confirm) }
   take_step(edit desk, edit model, :release)
-  expect model.files.size == class_size + 1
+  expect model.files.size == model.paper_count() + 1
 }
 
 // What a teacher might do in a window that's still open. Each ends in the overview.
