@@ -101,6 +101,17 @@ pub fn Exam.apply(edit self, number: Size, change: Change) {
   }
 }
 
+// Everyone keeps their row and their name, and each question has had only what an update may do.
+pub spec fn is_updated(before: Exam, after: Exam, may_replace: Bool) -> Bool {
+  after.seed == before.seed
+    and after.students.size >= before.students.size
+    and (every paper, student in before.students { after.students[paper] == student })
+    and after.questions.size == before.questions.size
+    and every number, part in before.questions {
+      question.is_updated(part, after.questions[number], may_replace)
+    }
+}
+
 // Returns each name's row in the class list, or none if it isn't there.
 pub fn Exam.rows_of(self, names: [Text]) -> List<Size?> {
   var rows = Map<Text, Size>()
@@ -113,6 +124,9 @@ pub fn Exam.rows_of(self, names: [Text]) -> List<Size?> {
 pub fn Exam.add_papers(edit self, students: [Text], texts: [List<Text>]) {
   require texts.size == students.size
   require every row in texts { row.size == @questions.size }
+  claim @students == old @students + students and @seed == old @seed
+  claim @questions.size == (old @questions).size
+  claim every number, part in old @questions { question.is_extended(part, @questions[number]) }
 
   if students.is_empty() { return }
 

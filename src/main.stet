@@ -9,6 +9,7 @@ import system
 import terminal
 import extra/term_ui as ui
 import ./answers_file
+import ./exam
 import ./folder
 import ./rubric_file
 import ./sitting { Sitting }
@@ -75,6 +76,17 @@ fn load(into: Path, answers: Path, rubric: Path) {
 }
 
 fn update_exam(place: Path, answers: Path, options: UpdateOptions) {
+  // It saves at most once, under the lock, and only an update of the exam that it opened.
+  claim folder.save.calls.size <= 1
+  claim before folder.open(_) { folder.lock returned _ }
+  claim before folder.save(_, was, now, _, _) {
+    exam.is_updated(was, now, options.may_replace)
+      and any folder.open(_) returned found { identical(found.exam, was) }
+  }
+
+  claim if options.is_dry_run { folder.save never called }
+  claim never uses files except [files.read, folder.lock, folder.save, folder.sync]
+
   text = read_input(answers)
   _lock = lock_exam(place)
   var opened = open_exam(place)

@@ -295,14 +295,49 @@ fn Answer.send_back(edit self, id: Size, fault: Str) {
   _ = @carried.swap_remove(id)
 }
 
+// What an update may do to a question. An answer either stays just as it was, or has other text,
+// which isn't blank, and waits with no deductions. The answers that it adds wait in the same way.
+pub spec fn is_updated(before: Question, after: Question, may_replace: Bool) -> Bool {
+  keeps_heading(before, after)
+    and after.deductions == before.deductions
+    and after.answers.size >= before.answers.size
+    and every paper, now in after.answers {
+      is_waiting = now.status is :unseen and now.carried.is_empty()
+      if paper >= before.answers.size {
+        is_waiting
+      } else {
+        was = before.answers[paper]
+        identical(now, was)
+          or (is_waiting
+            and now.text != was.text
+            and not now.text.is_empty()
+            and now.check == was.check
+            and (may_replace or was.text.is_empty()))
+      }
+    }
+}
+
+pub spec fn is_extended(before: Question, after: Question) -> Bool {
+  keeps_heading(before, after)
+    and after.deductions == before.deductions
+    and after.answers.size >= before.answers.size
+    and every paper, now in after.answers {
+      if paper < before.answers.size { identical(now, before.answers[paper]) } else { is_new(now) }
+    }
+}
+
 // Adds the answers of papers that came late.
 pub fn Question.add_answers(edit self, texts: [Text]) {
+  claim is_extended(old self, self)
+  claim @answers.size == (old @answers).size + texts.size
+
   @answers.append(texts.map(text => Answer { text }))
 }
 
 // The answer waits as a new one, with this text. A check that it has had stays counted.
 pub fn Question.correct(edit self, paper: Size, text: Str) {
   require paper < @answers.size, not text.is_empty()
+  claim changes_one_answer(old self, self, paper) and @answers[paper].text == text
 
   before = @answers[paper]
   past = Past { was_blank: before.began_blank(), was_confirmed: before.was_ever_confirmed() }

@@ -18,12 +18,28 @@ pub data Refusal { cells: List<Cell> }
 
 pub fn merge(before: Exam, papers: [Paper], may_replace: Bool) -> Merged {
   require every paper in papers { paper.answers.size == before.questions.size }
+  claim if succeeds { exam.is_updated(before, result.exam, may_replace) }
+  claim if may_replace { succeeds }
+
+  // No student gets a mark for words that the teacher hasn't confirmed.
+  claim if succeeds {
+    every number, part in result.exam.questions {
+      every paper, answer in part.answers {
+        if answer.is_marked() {
+          before.questions[number].answers.get(paper) is some(confirmed)
+            and identical(answer, confirmed)
+        }
+      }
+    }
+  }
 
   rows = before.rows_of(papers.map(paper => paper.student))
   var merged = Merged { exam: before, differences: [] }, late = List<Paper>()
   for at, paper in papers {
+    invariant merged.corrects(before)
+
     if rows[at] is some(row) {
-      merged.correct_paper(row, paper)
+      merged.correct_paper(before, row, paper)
     } else {
       late.push(paper)
       merged.differences.push(:new_paper(paper.line))
@@ -37,9 +53,20 @@ pub fn merge(before: Exam, papers: [Paper], may_replace: Bool) -> Merged {
   merged
 }
 
-fn Merged.correct_paper(edit self, row: Size, paper: Paper) {
+// It has replaced no answer unless its differences say so.
+spec fn Merged.corrects(self, before: Exam) -> Bool {
+  has_replaced = @differences.any(difference => difference is :replaced(_))
+  exam.is_updated(before, @exam, may_replace: has_replaced)
+}
+
+fn Merged.correct_paper(edit self, before: Exam, row: Size, paper: Paper) {
+  proved require @corrects(before)
+  claim @corrects(before)
+
   for number, text in paper.answers {
-    part = @exam.questions[number]
+    invariant @corrects(before)
+
+    part = before.questions[number]
     stored = part.answers[row].text
     if text.is_empty() or text == stored { continue }
 
