@@ -1,5 +1,9 @@
 # Notes
 
+## Open questions
+- Should a consistency check open with copied ticks? For rule 5 it does, but only if another student's answer with that text is marked too, or every check would show its own mark. So a check of a common answer tests little, and if I remember marking a text just once, the missing line hints at a check.
+- Should a blank answer get the points that I gave another blank one? For rule 7 it doesn't: it opens with key 0 as well as the copied ticks.
+
 ## Rules that must always hold
 1. Answers to one question with the same deductions get the same whole-number score, between zero and the maximum, whenever they were marked.
 2. Splitting a deduction sends back exactly the answers that carried it, key 0 included, and they keep their other deductions.
@@ -12,6 +16,8 @@
 9. An update changes no mark, except on the answers that it fills in or replaces, and no mark ever stands on text that I haven't confirmed.
 10. An update goes in whole or not at all, even if the power fails.
 11. Repeating an update that succeeded changes nothing.
+12. Copied ticks count for nothing until I confirm them, and confirming them changes no other answer's mark.
+13. Ticks are copied only from the current marks of the same text in the same question, and only when those all agree.
 
 ## Other rules
 - Two students can't have the same name, ignoring case. Columns that the rubric doesn't name are reported and left out, and empty rows are skipped.
@@ -20,8 +26,11 @@
 - Only one `mark` or `update` can have a folder open, and a dry run counts.
 - Each question's answers come in their own shuffled order, which stays the same through sittings and updates. An update's new papers take the next numbers, shuffled among themselves. Those that were sent back come first, and any that were skipped come round again.
 - Finishing a question stops at the overview.
-- A blank answer that's waiting, whether new or sent back by any split, opens with key 0 ticked, along with any deductions that it kept. I can untick it, and still have to confirm it.
-- Ticks don't count until Enter. Leaving an answer with unconfirmed ticks is refused, but Ctrl-C drops them.
+- A new answer opens with the deductions of the marked answers that have exactly its text, and says "Same text as an answer that you've marked.", even if they have none. One that an update added, filled in or replaced is new too. A second look or a marked answer copies nothing.
+- A check copies ticks as a new answer does, if another student's answer with its text is marked. Its own mark has to agree too, and is never copied alone.
+- A change to the rubric copies nothing onto the answer on the screen, even if it leaves the marks agreeing. If a split sends back the answers that its ticks came from, the line goes, the split deduction is unticked, and the other ticks stay as if I had made them: Enter confirms them, and Esc drops them.
+- A blank answer that's waiting, whether new or sent back by any split, opens with key 0 ticked, along with any deductions that it kept or copied, and no split unticks that key. I can untick it, and still have to confirm it.
+- Ticks don't count until Enter. Leaving an answer with unconfirmed ticks is refused, but Ctrl-C drops them. I can leave copied ticks that I haven't changed, and Esc puts back ones that I have.
 - The first half of a split keeps the old key, and the second gets the next free one. "No credit" is its own first half. A second look may choose either, both or neither. A split can't be undone.
 - Each question has a check for every 30 students, rounded up, and none in a class of one or two. Answers from the first third of the queue return in the second half, and blank ones never do. The papers that were loaded count as one class for this, and those that each update adds as another.
 - Filling in or replacing an answer adds no check and moves none. One that was filled in never returns as a check, and one that was checked stays counted and isn't checked again. A check that was left out doesn't come back when an update reopens the answer that it would have come before.
