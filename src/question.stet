@@ -143,6 +143,23 @@ pub proof fn more_faults_never_score_higher(question: Question, fewer: Set<Size>
   claim question.score_with(more) <= question.score_with(fewer)
 }
 
+// The deductions that every marked answer with this paper's text has. Returns none if they differ,
+// or if no other paper has such an answer.
+pub fn Question.agreed_mark(self, paper: Size) -> Set<Size>? {
+  require paper < @answers.size
+
+  text = @answers[paper].text
+  first = try @answers.first_where(answer => answer.is_marked() and answer.text == text)
+  var is_repeated = false
+  for other, answer in @answers {
+    if not answer.is_marked() or answer.text != text { continue }
+    if answer.carried != first.carried { return none }
+    if other != paper { is_repeated = true }
+  }
+
+  if is_repeated { first.carried } else { none }
+}
+
 // What each change does is a relation between the question before it and after, so that
 // `Exam.apply` can claim the same.
 

@@ -95,3 +95,35 @@ test "a corrected answer waits as a new one, even if it was sent back, and its c
   expect answer.text == "one, in full" and answer.status is :unseen and answer.carried.is_empty()
   expect answer.check == :differed and question.answers[1..] == others
 }
+
+fn with_texts(texts: [Text]) -> Question {
+  Question.new("Q1", "Which gas?", 5, sample().deductions, texts)
+}
+
+test "marks of one text agree if they have the same deductions, whatever the order or the score" {
+  var question = with_texts(["CO", "CO", "CO"])
+  expect question.agreed_mark(2) is none
+  question.mark(0, Set.of([0, 1]))
+  question.mark(1, Set.of([1, 0]))
+  expect question.agreed_mark(2) == Set.of([0, 1])
+
+  question.reprice(2, 3)
+  question.mark(1, Set.of([2]))
+  expect question.scores() == [2, 2, none] and question.agreed_mark(each(0..3)) is none
+}
+
+test "an agreed mark takes another paper with exactly the same text" {
+  var question = with_texts(["CO", "Co", "CO.", "CO"])
+  question.mark(0, Set())
+  expect question.agreed_mark(3) == Set<Size>() and question.agreed_mark(each(0..3)) is none
+}
+
+test "an answer that's been sent back or corrected has no say in the agreed mark" {
+  var question = with_texts(["CO", "CO", "CO"])
+  question.mark(0, Set.of([0, 1]))
+  question.mark(1, Set.of([2]))
+  if each(false, true) { question.split(1, half, half) } else { question.correct(0, "CO2") }
+  expect question.agreed_mark(2) == Set.of([2])
+  question.split(2, half, half)
+  expect question.agreed_mark(2) is none
+}
