@@ -22,6 +22,8 @@ pub type App {
   pub readonly position: Size = 0,
   // The deductions that are ticked. They don't count until they're confirmed.
   pub readonly ticked: Set<Size> = Set(),
+  // The mark that the answer on the screen copied as it opened, from others with the same text.
+  pub readonly copied: Set<Size>? = none,
   pub readonly selected_deduction: Size = 0,
   // The answers that were confirmed in this sitting, the latest last.
   trail: List<Place> = [],
@@ -126,6 +128,9 @@ fn App.go_to(edit self, position: Size) {
 
   @screen = :marking
   @position = position
+
+  // A check copies as a new answer does, or it would stand out among those with its text.
+  @copied = if @answer().status is :unseen { @question().agreed_mark(@paper()) } else { none }
   @drop_ticks()
 }
 
@@ -166,10 +171,11 @@ pub fn App.go_back(edit self) {
 
 // Marking
 
-// A blank answer that's waiting starts with "No credit", so that Enter can't give it points.
+// A blank answer that's waiting starts with "No credit", whatever it copied, so that Enter can't
+// give it points.
 fn App.opening_ticks(self) -> Set<Size> {
   answer = @answer()
-  var ticks = answer.carried
+  var ticks = @copied else answer.carried
   if answer.is_waiting_blank() { ticks.add(no_credit_id) }
   ticks
 }

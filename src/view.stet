@@ -108,6 +108,10 @@ fn marking(edit app: App, rows: Size) {
   claim app.follows(old app)
 
   answer_panel(app)
+  if app.copied is not none {
+    ui.text("Same text as an answer that you've marked.", style: warning)
+  }
+
   if app.answer().status is :sent_back(faults) {
     carried = faults.map(fault => "“{fault}”").join(" and ")
     ui.text("This carried {carried} before the split. Tick what applies now.", style: warning)

@@ -281,7 +281,8 @@ fn expect_checks_to_look_new(size: Size, seed: u32, probes: [Probe]) {
     }
 
     typed += "{keys_for(paper)}\r"
-    typed_in_twin += "{if position < size / 3 { "0" } else { "" }}{keys_for(paper)}\r"
+    if position < size / 3 { typed_in_twin += keys_to_clear_blank(order[..position]) }
+    typed_in_twin += "{keys_for(paper)}\r"
     screen = desk.press("{keys_for(paper)}\r")
   }
 
@@ -290,6 +291,12 @@ fn expect_checks_to_look_new(size: Size, seed: u32, probes: [Probe]) {
 
 // Nobody carries deduction 2, since splitting one that a check's answer carries does show it up.
 fn keys_for(paper: Size) -> Str { ["1", "01", "11"][paper % 3] }
+
+// A blank answer opens with key 0, and with the ticks of the earlier blanks if those agree.
+fn keys_to_clear_blank(earlier: [Size]) -> Str {
+  marks = Set.of(earlier.map(paper => Text(keys_for(paper))))
+  if marks.size == 1 and not marks.has("11") { "01" } else { "0" }
+}
 
 test "in any class, a check is drawn just as a new answer with its text would be" (
   size: ClassSize,
