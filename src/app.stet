@@ -296,6 +296,9 @@ fn App.after_split(edit self, id: Size, paper: Size, carried: Set<Size>) {
   waiting = @question().sent_back_count().with_noun("answer is", "answers are")
   @notice = "{waiting} waiting for a second look."
 
+  // The answers that a mark was copied from all agree, so a split sends back all of them or none.
+  if @copied is some(mark) and mark.has(id) { @copied = none }
+
   // The teacher chooses between the halves, except that a waiting blank answer keeps "No credit",
   // and one that has just been sent back gets it.
   if not @opening_ticks().has(id) { _ = @ticked.swap_remove(id) }

@@ -806,6 +806,19 @@ test "nothing is copied from text in another case, or from another question" wit
   })
 }
 
+test "a split that sends back the copied answer takes away the line and that one tick"
+    with scenarios {
+  with_files(() => {
+    process = reach_repeated_answer()
+    shown = screen_after(process, "11s\x15Vague\r1\r\rWrong\r2\r\r")
+    expect_answer(shown, "Answer 2 (new)", "2", has_line: false)
+    press(process, "3", "Score 1/4")
+    expect_answer(screen_after(process, "\r"), "Answer 1 (second look)", "2", has_line: false)
+    press(process, "\rf", "Wrote 2 sheets")
+    expect released_totals() == ["Total: 1/4", "Total: 3/4"]
+  })
+}
+
 test "an answer that's replaced or filled in copies like any other, at today's prices"
     with scenarios {
   with_files(() => {

@@ -375,3 +375,37 @@ test "a split leaves out just the check that it shows up, and the others come as
   tally = if agreed == 0 { "-" } else { "{agreed}/{agreed}" }
   expect overview_cell(desk.app.exam.questions[0], 3) == tally
 }
+
+// Repeated answers
+
+const same_text_line = "Same text as an answer that you've marked."
+
+// Types the keys, and returns what's ticked and whether the screen says that the text is repeated.
+fn Desk.ticks_after(edit self, keys: Str) -> (List<Size>, Bool) {
+  has_line = @press(keys).contains(same_text_line)
+  (@app.ticked.keys().sorted(), has_line)
+}
+
+test "copied ticks outlast a change to the rubric that sends nothing back, and can still be left" {
+  var desk = desk_with_texts(["ice", "ice"], 7)
+  change = each("", "11r3\r", "nMore\r1\r\r", "22{split_keys}", "00sHazy\r1\r\r")
+  expect desk.ticks_after("\r1\r{change}") == ([1], true)
+  expect desk.press(each(left, backspace)).contains("Answer 1 (marked)")
+  expect desk.scores(0)[1] is none
+}
+
+test "the ticks that a split leaves of a copied mark are unconfirmed, and Esc drops them" {
+  var desk = desk_with_texts(["ice", "ice"], 7)
+  expect desk.ticks_after("\r12\r11{split_keys}") == ([2], false)
+  expect desk.press(each(left, "q", backspace)).contains("Press Enter to keep")
+  expect desk.ticks_after(escape) == ([], false)
+}
+
+test "a split that leaves the marks agreeing copies nothing until the answer is opened again" {
+  // The first answer's check comes before the third.
+  var desk = desk_with_texts(["ice", "ice", "ice"], 7)
+  expect desk.press("\r1\r12\r1\r").contains("the same both times")
+  expect desk.ticks_after("11{split_keys}") == ([], false)
+  expect desk.ticks_after("0{escape}") == ([], false)
+  expect desk.ticks_after("{left}{right}") == ([2], true)
+}
