@@ -724,7 +724,11 @@ test "however the rubric was changed, Enter alone gives a waiting blank answer n
   set_time_limit(120s)
   var desk = Desk.with_answers(["", "", "", ""])
   _ = desk.press("\r")
-  for id in marks { _ = desk.press("0{id}\r") }
+  for id in marks {
+    unticking = desk.sitting.app.ticked.keys().map(ticked => "{ticked}").join("")
+    _ = desk.press("{unticking}{id}\r")
+  }
+
   _ = desk.press(Move.left.key.repeat(steps_back))
 
   for (id, cost, is_split) in changes {

@@ -409,3 +409,55 @@ test "a split that leaves the marks agreeing copies nothing until the answer is 
   expect desk.ticks_after("0{escape}") == ([], false)
   expect desk.ticks_after("{left}{right}") == ([2], true)
 }
+
+test "a check of a repeated text is drawn just as the next answer with that text is" (
+  is_vague: [Bool; 2],
+  probes: Probes,
+) {
+  set_time_limit(120s)
+  agrees = is_vague[0] == is_vague[1]
+  typed = "\r{if is_vague[0] { "1" } else { "" }}\r{if agrees { "" } else { "1" }}\r"
+  var real = desk_with_texts(["ice", "ice", "ice"], 7)
+  expect real.ticks_after(typed) == (if agrees and is_vague[0] { [1] } else { [] }, agrees)
+
+  // This desk has already had its check, and is otherwise in the same state.
+  var twin = desk_with_texts(["ice", "ice", "ice"], 7)
+  _ = twin.press("{typed}\rk")
+  expect overview_cell(real.app.question(), 3) == "-"
+  expect overview_cell(twin.app.question(), 3).ends_with("/1")
+  for keys in ["", left, right] { expect real.draw(keys).runs() == twin.draw(keys).runs() }
+  for probe in probes {
+    expect real.draw(probe.keys).runs() == twin.draw(probe.keys).runs()
+  }
+}
+
+test "a check never copies its own mark alone" {
+  var desk = at_check()
+  expect desk.ticks_after("") == ([], false) and desk.app.answer().text == desk.text_at(0)
+}
+
+test "a check whose copied ticks are changed is compared, and the choice decides what's copied" {
+  var desk = desk_with_texts(["ice", "ice", "ice"], 7)
+  screen = desk.press("\r1\r\r2\r")
+  expect screen.contains("Second: 2/5") and not screen.contains(same_text_line)
+  if each(false, true) {
+    expect desk.ticks_after("k") == ([1], true) and desk.scores(0) == [4, 4, none]
+  } else {
+    expect desk.ticks_after("u") == ([], false) and desk.scores(0) == [2, 4, none]
+  }
+}
+
+test "a blank answer gets no points from one that was given some" {
+  var desk = desk_with_texts(["", ""], 7)
+  is_vague = each(false, true)
+  expect desk.ticks_after(if is_vague { "\r01\r" } else { "\r0\r" })
+    == (if is_vague { [0, 1] } else { [0] }, true)
+  _ = desk.press("\r")
+  expect desk.scores(0) == [if is_vague { 4 } else { 5 }, 0]
+}
+
+test "a blank answer keeps no credit when the one that it copied that from is sent back" {
+  var desk = desk_with_texts(["", ""], 7)
+  expect desk.ticks_after("\r\r") == ([0], true)
+  expect desk.ticks_after("sHazy\r1\r\r") == ([0], false)
+}
