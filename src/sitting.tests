@@ -5,6 +5,7 @@ import system { FakeDisk }
 import extra/tui
 import ./answers_file
 import ./question { Deduction, Question }
+import ./queue { Queue }
 import ./rubric_file
 import ./update
 
@@ -114,7 +115,8 @@ test "every frame is the same whatever the names are, even when the disk fails" 
 }
 
 // A model of the spec. It learns from the screen only which answer has come up, and whether it's
-// called new. It works out the ticks, the marks and the files from the keys that were typed.
+// called new. It asks the queue which of several with that text it is. It works out the ticks, the
+// marks and the files from the keys that were typed.
 
 data Fault { name: Text, cost: Int, comment: Text = "" }
 type Stage = new | second_look | marked
@@ -143,6 +145,8 @@ data Model {
   // This is none in the overview.
   shown: OnScreen? = none,
   ticks: Set<Size> = Set(),
+  // The papers that the answer on the screen got its ticks from.
+  sources: List<Size> = [],
   files: Map<Text, Text> = Map(),
   // The checks that a split has shown up in this sitting.
   shown_up: List<OnScreen> = [],
@@ -224,24 +228,59 @@ fn Model.find_answer(self, screen: Str) -> OnScreen? {
   if screen.contains("papers are fully marked") { return none }
   number = @questions.find_where(part => screen.contains(part.prompt)) else panic("{screen}")
   answers = @questions[number].answers
-  paper = answers.find_where(answer => {
+  var paper = answers.find_where(answer => {
     screen.contains(if answer.text.is_empty() { "(blank)" } else { answer.text })
   }) else panic("{screen}")
+
+  text = answers[paper].text
+  if answers.count(answer => answer.text == text) > 1 {
+    paper = @queued_paper(screen, number)
+    expect answers[paper].text == text
+  }
 
   // An answer that's called new although it has a mark is a check.
   OnScreen { number, paper, is_check: screen.contains("(new)") and answers[paper].stage is :marked }
 }
 
+// The paper that the queue has under the answer's number on the screen.
+fn Model.queued_paper(self, screen: Str, number: Size) -> Size {
+  (_, some(title)) = screen.cut_text("Answer ") else panic("{screen}")
+  position = (title.cut(' ').0.to_int() else panic("{screen}")) - 1
+  exam = folder.open(exam_folder).exam
+  part = exam.questions[number]
+  queue = Queue.new(part, exam.seed, number, exam.late_starts)
+  paper = queue.check_at(part, position) else return queue.order[position]
+  is_left_out = @shown_up.has(OnScreen { number, paper, is_check: true })
+  if is_left_out { queue.order[position] } else { paper }
+}
+
+fn Model.find_sources(self) -> List<Size> {
+  shown = @shown else return []
+  answers = @questions[shown.number].answers
+  papers: List<Size> = List.filled_by(answers.size, paper => paper)
+  alike = papers.filter(paper => {
+    answers[paper].stage is :marked and answers[paper].text == answers[shown.paper].text
+  })
+
+  marks = Set.of(alike.map(paper => answers[paper].carried.keys().sorted()))
+  looks_new = shown.is_check or answers[shown.paper].stage is :new
+  if looks_new and marks.size == 1 { alike.filter(paper => paper != shown.paper) } else { [] }
+}
+
 fn Model.opening_ticks(self) -> Set<Size> {
   shown = @shown else return Set()
-  answer = @questions[shown.number].answers[shown.paper]
-  if shown.is_check { return Set() }
-  if answer.is_waiting_blank() { answer.carried.union(Set.of([0])) } else { answer.carried }
+  answers = @questions[shown.number].answers
+  var ticks = Set<Size>()
+  if not shown.is_check { ticks.add_all(answers[shown.paper].carried) }
+  for source in @sources { ticks.add_all(answers[source].carried) }
+  if answers[shown.paper].is_waiting_blank() { ticks.add(0) }
+  ticks
 }
 
 // Follows the program to whatever it has moved on to.
 fn Model.arrive(edit self, frame: tui.Frame) {
   @shown = @find_answer(frame.text())
+  @sources = @find_sources()
   @ticks = @opening_ticks()
 }
 
@@ -271,7 +310,7 @@ type Step =
   | add(cost: Small)
   | release
   | restart(Small)
-  | update(first: Small, count: Small, version: Small)
+  | update(first: Small, count: Small, version: Small, author: Small?)
 
 // With more deductions than this, the list scrolls and the digits run out.
 const max_faults = 10
@@ -319,6 +358,7 @@ fn split(edit desk: Desk, edit model: Model, choice: Size, first: Int, second: I
     _ = answer.carried.swap_remove(id)
   }
 
+  model.sources.retain(source => part.answers[source].stage is :marked)
   is_waiting_blank = part.answers[shown.paper].is_waiting_blank()
   if id != 0 or not is_waiting_blank { _ = model.ticks.swap_remove(id) }
   if was_carried and is_waiting_blank { model.ticks.add(0) }
@@ -329,12 +369,21 @@ fn split(edit desk: Desk, edit model: Model, choice: Size, first: Int, second: I
   }
 }
 
-// Closes the exam, updates it with a run of pupils who may be known or late, and opens it again.
-fn update_exam(edit desk: Desk, edit model: Model, first: Size, count: Size, version: Size) {
+// Closes the exam, updates it with a run of pupils who may be known or late, and opens it again. If
+// there's an `author`, they all write that pupil's text.
+fn update_exam(
+  edit desk: Desk,
+  edit model: Model,
+  first: Size,
+  count: Size,
+  version: Size,
+  author: Small?,
+) {
   var text = "student,Q1,Q2\n"
   for paper in first..=first + count {
     // Version 0 is the text that was loaded, and every even one goes back to it in Q2.
-    cells = ["ice #{paper}{"+".repeat(version)}.", "speed #{paper}{"+".repeat(version % 2)}."]
+    label = Int(author else paper)
+    cells = ["ice #{label}{"+".repeat(version)}.", "speed #{label}{"+".repeat(version % 2)}."]
     text.add("Pupil{paper},{cells[0]},{cells[1]}\n")
     for number, edit part in model.questions {
       fresh = ModelAnswer { text: cells[number] }
@@ -356,6 +405,7 @@ fn update_exam(edit desk: Desk, edit model: Model, first: Size, count: Size, ver
 
 fn take_step(edit desk: Desk, edit model: Model, step: Step) {
   has_unconfirmed_ticks = model.ticks != model.opening_ticks()
+  had_sources = not model.sources.is_empty()
   match step {
     :tick(id) => {
       _ = desk.press("{id}")
@@ -373,7 +423,8 @@ fn take_step(edit desk: Desk, edit model: Model, step: Step) {
     }
     :move(to) => {
       frame = desk.press(to.key)
-      if not has_unconfirmed_ticks { model.arrive(frame) }
+      has_moved = model.find_answer(frame.text()) != model.shown
+      if has_moved and not has_unconfirmed_ticks { model.arrive(frame) }
     }
     :escape => {
       _ = desk.press("\x1b")
@@ -413,13 +464,17 @@ fn take_step(edit desk: Desk, edit model: Model, step: Step) {
       desk = Desk.resume()
       (model.shown, model.ticks, model.shown_up) = (none, Set(), [])
     }
-    :update(first, count, version) => update_exam(edit desk, edit model, first, count, version)
+    :update(first, count, version, author) =>
+      update_exam(edit desk, edit model, first, count, version, author)
   }
 
-  // Only the teacher's own ticking takes an answer away from the ticks that it opens with.
+  // Only the teacher's own ticking takes an answer away from the ticks that it opens with, or a
+  // split that sends back the answers that they came from.
   was_untouched = model.shown is not none and not has_unconfirmed_ticks
   if was_untouched and step is :reprice(_, _) | :split(_, _, _) | :add(_) {
-    expect model.ticks == model.opening_ticks() and not desk.sitting.app.has_unconfirmed_ticks()
+    is_untouched = model.ticks == model.opening_ticks()
+    expect is_untouched or (had_sources and model.sources.is_empty())
+    expect desk.sitting.app.has_unconfirmed_ticks() == not is_untouched
   }
 
   // A written file lasts for just as long as it's right.
@@ -450,6 +505,8 @@ fn expect_screen(screen: Str, model: Model) {
     expect screen.contains("({answer.stage.name.replace("_", " ")})")
   }
 
+  expect screen.contains("Same text as an answer that you've marked.")
+    == not model.sources.is_empty()
   expect screen.contains("Score {part.score(model.ticks)}/{part.maximum}")
   for id, fault in part.faults {
     row = "{id} [{if model.ticks.has(id) { "x" } else { " " }}]  -{fault.cost} {fault.name}"
@@ -501,14 +558,7 @@ fn written_feedback() -> Map<Text, Text> {
   files
 }
 
-test "any marking agrees with the model, on the screen and in the folder, and can be finished" (
-  seed: u8,
-  head_start: Small,
-  steps: List<Step>,
-) {
-  set_time_limit(120s)
-  var desk = Desk.load(sample(seed)), model = Model.new()
-
+fn expect_marking_to_agree(take desk: Desk, take model: Model, head_start: Small, steps: [Step]) {
   // Random steps alone would seldom get as far as a sheet that a change could put out of date.
   for turn in 0..3 * (4 - head_start) {
     take_step(edit desk, edit model, :tick_and_confirm(turn % 3, turn % 2 == 0))
@@ -523,6 +573,37 @@ test "any marking agrees with the model, on the screen and in the folder, and ca
   for _ in 0..2 * (model.paper_count() + 3) + 2 { take_step(edit desk, edit model, :confirm) }
   take_step(edit desk, edit model, :release)
   expect model.files.size == model.paper_count() + 1
+}
+
+test "any marking agrees with the model, on the screen and in the folder, and can be finished" (
+  seed: u8,
+  head_start: Small,
+  steps: List<Step>,
+) {
+  set_time_limit(120s)
+  expect_marking_to_agree(Desk.load(sample(seed)), Model.new(), head_start, steps)
+}
+
+// Both questions draw on these, and the last differs from the first only in case.
+const common_texts: List<Text> = ["ice #0.", "ice #0.", "ice #0.", "", "Ice #0."]
+
+test "any marking of a class that repeats its answers agrees with the model" (
+  seed: u8,
+  choices: [[Small; 2]; class_size],
+  head_start: Small,
+  steps: List<Step>,
+) {
+  set_time_limit(120s)
+  var answers = "student,Q1,Q2\n", model = Model.new()
+  for paper, row in choices {
+    answers.add("Pupil{paper},{common_texts[row[0]]},{common_texts[row[1]]}\n")
+    for number, edit part in model.questions {
+      part.answers[paper].text = common_texts[row[number]]
+    }
+  }
+
+  exam = answers_file.parse(answers, rubric_file.parse(rubric), seed).exam
+  expect_marking_to_agree(Desk.load(exam), model, head_start, steps)
 }
 
 // What a teacher might do in a window that's still open. Each ends in the overview.
