@@ -120,8 +120,26 @@ pub fn App.close_question(edit self) { @screen = :overview }
 fn App.go_to(edit self, position: Size) {
   claim @screen is :marking and @position == position and identical(@exam, old @exam)
 
-  // An answer comes back with its own deductions ticked, and a check with none of them.
+  // A new answer or a check copies the mark of its text, and no other answer copies anything.
+  claim if @due_check() is not none or @question().answers[@paper()].status is :unseen {
+    @question().is_agreed_mark(@paper(), @copied)
+  } else {
+    @copied is none
+  }
+
+  // An answer opens with what it copied. If that's nothing, it has its own deductions ticked, and a
+  // check has none of them.
   claim @shows_opening_ticks()
+
+  // Enter on copied ticks never gives two students different deductions for the same words.
+  claim if @copied is not none {
+    text = @question().answers[@paper()].text
+    every other in @question().answers {
+      if other.is_marked() and other.text == text and not text.is_empty() {
+        other.carried == @ticked
+      }
+    }
+  }
 
   // Enter can't give points to a blank answer that's waiting, unless she changes its ticks.
   claim if @question().answers[@paper()].is_waiting_blank() { @question().deserved(@ticked) == 0 }
@@ -139,7 +157,13 @@ spec fn App.shows_opening_ticks(self) -> Bool {
   is_check = @due_check() is not none
   has_no_credit = stored.text.is_empty() and (is_check or stored.status is not :marked)
   every id: Size {
-    @ticked.has(id) == ((id == 0 and has_no_credit) or (not is_check and stored.carried.has(id)))
+    is_given = if @copied is some(mark) {
+      mark.has(id)
+    } else {
+      not is_check and stored.carried.has(id)
+    }
+
+    @ticked.has(id) == ((id == 0 and has_no_credit) or is_given)
   }
 }
 
@@ -270,6 +294,9 @@ pub fn App.submit_form(edit self) {
   claim if old @form is some(filled) and filled.change() returns wanted {
     exam.is_applied(old @exam, @exam, old @number, wanted)
   }
+
+  // A change to the rubric copies no mark onto the answer on the screen.
+  claim @copied is none or identical(@copied, old @copied)
 
   typed = @form else return
   change = typed.change() catch e {

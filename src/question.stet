@@ -143,21 +143,49 @@ pub proof fn more_faults_never_score_higher(question: Question, fewer: Set<Size>
   claim question.score_with(more) <= question.score_with(fewer)
 }
 
+// Every marked answer with this text has just these deductions.
+spec fn Question.agrees_on(self, text: Str, mark: Set<Size>) -> Bool {
+  every answer in @answers {
+    if answer.status is :marked and answer.text == text { answer.carried == mark }
+  }
+}
+
+// `source` is another paper with the same text, whose mark all of the others with that text share.
+spec fn Question.can_copy(self, paper: Int, source: Int) -> Bool {
+  source != paper
+    and @answers.get(paper) is some(answer)
+    and @answers.get(source) is some(earlier)
+    and earlier.status is :marked
+    and earlier.text == answer.text
+    and @agrees_on(answer.text, earlier.carried)
+}
+
+// There's a mark exactly when there's a paper to copy from, and then it's that paper's.
+pub spec fn Question.is_agreed_mark(self, paper: Int, mark: Set<Size>?) -> Bool {
+  (mark is not none) == (any source in 0..@answers.size { @can_copy(paper, source) })
+    and every source, answer in @answers {
+      if @can_copy(paper, source) { mark == answer.carried }
+    }
+}
+
 // The deductions that every marked answer with this paper's text has. Returns none if they differ,
 // or if no other paper has such an answer.
 pub fn Question.agreed_mark(self, paper: Size) -> Set<Size>? {
   require paper < @answers.size
+  claim @is_agreed_mark(paper, result)
 
   text = @answers[paper].text
-  first = try @answers.first_where(answer => answer.is_marked() and answer.text == text)
-  var is_repeated = false
-  for other, answer in @answers {
-    if not answer.is_marked() or answer.text != text { continue }
-    if answer.carried != first.carried { return none }
-    if other != paper { is_repeated = true }
+  for source, earlier in @answers {
+    if source == paper or not earlier.is_marked() or earlier.text != text { continue }
+    differs = @answers.any(answer => {
+      answer.is_marked() and answer.text == text and answer.carried != earlier.carried
+    })
+
+    prove @can_copy(paper, source) == not differs
+    return if differs { none } else { earlier.carried }
   }
 
-  if is_repeated { first.carried } else { none }
+  none
 }
 
 // What each change does is a relation between the question before it and after, so that
