@@ -96,6 +96,7 @@ pub fn Question.sent_back_count(self) -> Size {
 // The cost of those of the first `count` deductions that are carried.
 pub spec fn cost_of(deductions: [Deduction], carried: Set<Size>, count: Int) -> Int {
   claim result >= 0
+  claim if 0 < count <= deductions.size and carried.has(0) { result >= deductions[0].cost }
 
   if not 0 < count <= deductions.size { return 0 }
   last = if carried.has(count - 1) { deductions[count - 1].cost } else { 0 }
