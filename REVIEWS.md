@@ -37,3 +37,52 @@ I saw each of these. The first five follow from README.md or NOTES.md.
 - **Should a rubric line such as `#2 (3) …` be a note?** Its deductions went to the question above. `load` reported only that the column "#2" won't be marked.
 - **Should copied ticks always be in sight?** With ten deductions on 24 rows, a copied key 9 was below the list's fold. Every box on the screen was empty, and only "Score 8/9" showed that something was ticked.
 - **Is an answer of only a zero-width space blank?** It shows as an empty box without "(blank)", and opens at 4/4.
+
+## 2027-01-07, of 28ea1af
+I looked where the review above didn't, and found three more bugs, all in reading the answers file. Only the first can change a mark. The code is the same as it was then, so bugs 1 and 2 are still open.
+
+These showed no bug:
+- Random keys, typed ahead, in 120 exams of three questions. The builds of 401d29c and 8c4f764 began some of them, and 20 had key 0 changed. They went through 480 more sittings, with checks, splits and updates. After each, every sheet and total agreed with a separate calculation, an update had changed just the cells in its file, and no name had been shown.
+- Scrolling a long answer beside a long rubric, 60 questions, Backspace across questions, the comparison on 24 rows, and resizing with a form open.
+- Answers with indented code, accents, wide letters or 60,000 lines. Names that are numbers, have line breaks or are in other scripts.
+- A sheet that's a link, a pipe or a folder, other files in feedback/, odd paths for the exam, a limit on file size, and a hangup during `f`.
+- 2,000 papers of 20 questions with their feedback written. `f` took 0.9 s, and a confirmation 0.3 s.
+
+In what follows, Q1 and Q2 are worth 4.
+
+### Bug 3: text in a column with no heading is dropped without a word
+**Input.** Load this file, which is what a spreadsheet saves when some text has landed one cell too far right. Confirm both answers as they open, and press `f`.
+
+    student,Q1,
+    Ann,It is lighter,because it is less dense
+    Bo,,It is less dense
+
+**Right answer.** `load` says that the third column won't be marked, as it does when that column is headed "More". NOTES.md says that "Columns that the rubric doesn't name are reported and left out". She never sees the names while she marks, so that report is how she'd learn that work is missing.
+
+**What it did.** It printed only "Loaded 2 papers with 1 question." Ann's answer showed as "It is lighter". Bo's showed as "(blank)" with No credit ticked, and his sheet said "Total: 0/4". An update from the heading and Bo's row printed only "Nothing to update."
+
+### Bug 4: a file is refused if two columns that won't be marked share a heading
+**Input.** Give this to `load` or `update`:
+
+    student,Q1,Comments,Q2,Comments
+    Ann,a,,b,
+
+**Right answer.** It's read, and the Comments columns are reported and left out, by the same line of NOTES.md. That's what `load` does if the second is spelt "comments".
+
+**What it did.** Both exited with 1, and said "two columns have the same name, on line 1", without saying which.
+
+### Bug 5: an empty row above the headings isn't skipped
+**Input.** Load a spreadsheet whose first row is empty, so that its three lines are `,` and `student,Q1` and `Ann,a`.
+
+**Right answer.** One paper is loaded, as it is if the first line has no comma. NOTES.md says that "empty rows are skipped".
+
+**What it did.** It exited with 1, and said "no column is called student", although one is.
+
+### For the owner to decide
+I saw each of these.
+- **Should a fault be able to hold a bar?** `-2 Forgot that |x| has two cases | Both 3 and -3 work.` loaded with no warning. The sheet said "-2 Forgot that", and under it "x| has two cases | Both 3 and -3 work." Once marking has begun, only a split can reword it.
+- **Should a half-saved sheet outlast its total?** I killed the program during `f`, which left a hidden `.38-p-37.txt.….saving~` in feedback/, with a name and "Total: 3/4". After a split sent that answer back, and another `f`, it was still there. A shared or zipped folder would carry it.
+- **Should totals.csv stay private?** I set its mode to 600, changed a mark and pressed `f`. It came back as 644. marks.json kept its 600.
+- **Should names match whatever their spaces?** In an update, "Ann Lee" with a no-break space was a new paper beside "Ann Lee". The two look the same, and a paper can't be taken out.
+- **Should a second row of headings be a student?** Two classes' files joined end to end gave a paper by "student", who answered "Q1".
+- **Should a rubric with only CR between its lines be refused?** It loaded as one question with no deductions of its own. The rest of the file became the prompt, and was printed on the sheet.
