@@ -842,3 +842,71 @@ test "an answer that's replaced or filled in copies like any other, at today's p
     expect released_totals() == ["Total: 2/4", "Total: 2/4"]
   })
 }
+
+// A marks file that's replaced or removed during a sitting
+
+const marks_path = "exam/marks.json"
+
+fn read_marks() -> Text { read_file(marks_path) else panic("there's no marks file") }
+
+// Q1 is worth 4, and its key 1 costs 2. Returns the sitting, at the overview.
+fn start_a_and_b() -> HostProcess {
+  write_file("rubric.txt", "Q1 (4) Why?\n-2 Vague\n")
+  write_file("answers.csv", "student,Q1\nAnn,a\nBo,b\n")
+  load_and_start()
+}
+
+// Confirms both answers with key 1, and puts back the marks file from before. Returns that too.
+fn confirm_and_put_back() -> (HostProcess, Text) {
+  process = start_a_and_b()
+  backup = read_marks()
+  press(process, "\r1\r1\r", "2 of 2 papers")
+  write_file(marks_path, backup)
+  (process, backup)
+}
+
+fn expect_to_reopen_at_2_of_4() {
+  process = resume()
+  expect screen(process).contains("2 of 2 papers") and not screen(process).contains("doesn't match")
+  press(process, "f", "Wrote 2 sheets")
+  expect released_totals() == ["Total: 2/4", "Total: 2/4"]
+}
+
+test "marks that were replaced after the last change stop q, and make Ctrl-C a failure"
+    with scenarios {
+  with_files(() => {
+    (process, backup) = confirm_and_put_back()
+    if each(true, false) {
+      press(process, "q", "NOT SAVED")
+      expect process.wait_for_exit(5s) is none
+    }
+
+    process.type_text("\x03")
+    expect process.wait_for_exit(5s) == 1
+    expect process.stderr().contains("the latest marks weren't saved") and read_marks() == backup
+  })
+}
+
+test "f warns of a replaced marks file, and moving that away saves the marks" with scenarios {
+  with_files(() => {
+    (process, _) = confirm_and_put_back()
+    press(process, "f", "NOT SAVED")
+    expect feedback_paths().is_empty()
+
+    remove_file(marks_path)
+    expect becomes_true(5s, () => not screen(process).contains("NOT SAVED"))
+    press(process, "f", "Wrote 2 sheets")
+    quit(process)
+    expect_to_reopen_at_2_of_4()
+  })
+}
+
+test "a marks file that was deleted is written again on the way out" with scenarios {
+  with_files(() => {
+    process = start_a_and_b()
+    press(process, "\r1\r1\r", "2 of 2 papers")
+    remove_file(marks_path)
+    quit(process)
+    expect_to_reopen_at_2_of_4()
+  })
+}
