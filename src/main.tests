@@ -910,3 +910,82 @@ test "a marks file that was deleted is written again on the way out" with scenar
     expect_to_reopen_at_2_of_4()
   })
 }
+
+type Happening = change | release | replace_file | remove_file | pause
+type Happenings = List<Happening> where it.size <= 6
+type WayOut = q | ctrl_c | end_of_input | term | hangup
+
+test "however a sitting ends, its marks are in the marks file or the teacher is told" (
+  happenings: Happenings,
+  way_out: WayOut,
+) with scenarios {
+  set_time_limit(120s)
+  with_files(() => {
+    process = start_a_and_b()
+    backup = read_marks()
+    press(process, "\r1\r1\r", "2 of 2 papers")
+
+    var changes = 0, is_replaced = false
+    for happening in happenings {
+      before = all_files()
+      match happening {
+        :change => {
+          changes += 1
+          shown = screen_after(process, "\rnExtra\r1\r\r\x1b")
+          expect shown.contains("NOT SAVED") == is_replaced
+        }
+        :release => {
+          shown = screen_after(process, "f")
+          expect shown.contains("NOT SAVED") == is_replaced
+          expect shown.contains("Wrote 2 sheets") == not is_replaced
+          if not is_replaced { expect read_marks().count("Extra") == changes }
+        }
+        :replace_file => {
+          write_file(marks_path, backup)
+          is_replaced = true
+          continue
+        }
+        :remove_file => {
+          if before.has(marks_path) { remove_file(marks_path) }
+          is_replaced = false
+        }
+        :pause => {
+          wait(5s)
+          if not is_replaced { expect not screen(process).contains("NOT SAVED") }
+        }
+      }
+
+      if is_replaced { expect all_files() == before }
+    }
+
+    match way_out {
+      :q => if is_replaced {
+        press(process, "q", "NOT SAVED")
+        process.type_text("\x03")
+      } else {
+        process.type_text("q")
+      }
+      :ctrl_c => process.type_text("\x03")
+      :end_of_input => process.close_input()
+      :term => process.signal(:term)
+      :hangup => process.signal(:hup)
+    }
+
+    expect process.wait_for_exit(10s) == match way_out {
+      :term => 143
+      :hangup => 129
+      _ if is_replaced => 1
+      :q => 0
+      else => 130
+    }
+
+    expect process.stderr().contains("the latest marks weren't saved") == is_replaced
+    if is_replaced {
+      expect read_marks() == backup
+    } else {
+      power_loss()
+      expect read_marks().count("Extra") == changes
+      expect_to_reopen_at_2_of_4()
+    }
+  })
+}
