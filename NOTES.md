@@ -18,6 +18,7 @@
 11. Repeating an update that succeeded changes nothing.
 12. Copied ticks count for nothing until I confirm them, and confirming them changes no other answer's mark.
 13. Ticks are copied only from the current marks of the same text in the same question, and only when those all agree.
+14. If a sitting ends and marks.json doesn't hold its confirmed marks, I'm told.
 
 ## Other rules
 - Two students can't have the same name, ignoring case. Columns that the rubric doesn't name are reported and left out, and empty rows are skipped.
@@ -36,11 +37,12 @@
 - Filling in or replacing an answer adds no check and moves none. One that was filled in never returns as a check, and one that was checked stays counted and isn't checked again. A check that was left out doesn't come back when an update reopens the answer that it would have come before.
 - A check is left out if its answer is unmarked when its turn comes. It agrees only if the deductions are the same, whatever the score.
 - A split that sends back the check on the screen turns it into that answer's second look, and drops its unconfirmed ticks. That check is then left out for the rest of the sitting, and isn't counted.
-- If a save fails, the screen says so, it's tried again every two seconds, and `q` is refused. Leaving with unsaved marks exits with 1.
+- If a save fails, the screen says so, and it's tried again every two seconds and at `q`, which is refused if it still fails. Leaving with unsaved marks says so, and exits with 1, or by the signal that ended the sitting.
 - The screen says how many feedback files a change or `f` removed, even if it then failed. For a change, that stays until the first key after NOT SAVED has gone, and is printed on the way out if the sitting ends first.
 - An update removes outdated feedback before it saves, so one that fails may have removed some. If only its last step fails, it exits with 1 although all of it is in, and repeating it says "Nothing to update."
 - A dry run can't foresee that a write or a removal would fail.
-- If marks.json is changed or replaced while `mark` has it open, that sitting saves nothing and writes no feedback. Leave it with Ctrl-C to keep the file, or move the file away to keep the sitting's marks.
+- If marks.json is changed or replaced while `mark` has it open, that sitting saves nothing and writes no feedback. It counts as a failed save at the next change, at `f` and when the sitting ends in any way, even if I've changed nothing. Leave with Ctrl-C to keep the file, or move the file away to keep the sitting's marks.
+- A missing marks.json is written again at the next change or retry, before `f` writes anything, or on the way out. If the exam's whole folder has gone, that's a failed save.
 - A paper that isn't fully marked has no sheet, and its row in totals.csv says "withheld" and has no scores.
 - The headings in totals.csv stay as the rubric has them, even if a spreadsheet would take one for a number or a date.
 - The sheets and totals.csv belong to the program, which replaces or deletes them even if they were edited. It leaves other files in feedback/ alone.

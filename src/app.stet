@@ -31,8 +31,9 @@ pub type App {
   // Why the form was last refused.
   pub readonly form_problem: Text = "",
   pub is_release_wanted: Bool = false,
+  pub is_quit_wanted: Bool = false,
   pub notice: Text = "",
-  // Why the latest changes aren't on the disk.
+  // Why the marks as they stand aren't on the disk.
   pub save_error: Text? = none,
   // How many feedback files the latest save has removed, over all of its tries.
   pub removed_count: Size = 0,
@@ -173,6 +174,9 @@ fn App.try_to_leave(edit self) -> Bool {
   @notice = "Press Enter to keep these deductions, or Esc to drop them."
   false
 }
+
+// The sitting then saves, and calls `try_to_quit`, which puts a failed save before any ticks.
+pub fn App.ask_to_quit(edit self) { @is_quit_wanted = @save_error is not none or @try_to_leave() }
 
 pub fn App.try_to_quit(edit self) -> Bool {
   if @save_error is none { return @try_to_leave() }

@@ -37,6 +37,19 @@ pub fn open(folder: Path) -> Opened {
 // Two sittings would overwrite each other's marks, so the second fails with `busy`.
 pub fn lock(folder: Path) -> io.Lock { io.lock("{folder}/", 0s) }
 
+// Whether marks.json is as it was last opened or saved. If it isn't, or can't be read, `save` will
+// write it again or say why it can't.
+pub fn is_intact(folder: Path, expected: Expected) -> Bool {
+  claim if result {
+    any io.read(file, _) returned found { file == marks_file(folder) and found == expected.seen }
+  }
+
+  claim never uses files except [files.read]
+
+  found = io.read(marks_file(folder)) catch _ { return false }
+  found == expected.seen
+}
+
 // The lock doesn't stop a restore, a sync, or a new exam in a folder of the same name. A file
 // that's missing has no marks to lose.
 fn refuse_if_replaced(folder: Path, edit expected: Expected) {

@@ -180,6 +180,11 @@ fn run_on_screen(edit current: Sitting, place: Path) -> ui.Ending {
 }
 
 fn mark(place: Path) -> ui.Ending {
+  // However the screen was left, the sitting ends with a save, and fails if that does.
+  claim if succeeds {
+    after run_on_screen(_, _) returned _ { Sitting.save returned _ }
+  }
+
   _lock = lock_exam(place)
   var current = Sitting.new(open_exam(place), place)
   ending = run_on_screen(edit current, place) catch e {
@@ -191,7 +196,7 @@ fn mark(place: Path) -> ui.Ending {
   ending
 }
 
-// A save may have failed, or been cut short by a signal.
+// A save may have failed or been cut short by a signal, or its file may since have gone.
 fn save_at_end(edit current: Sitting, place: Path) {
   why = "that the latest marks put out of date"
   current.save(place) catch e {

@@ -16,7 +16,7 @@ pub type Sitting {
   tried_revision: Int = 0,
 }
   claim @saved_revision <= @tried_revision <= @app.revision
-  // Whenever it thinks that there's nothing to save, there isn't.
+  // Whenever it thinks that nothing has changed since the last save, nothing has.
   claim if @saved_revision == @app.revision { identical(@saved, @app.exam) }
 
 spec fn Sitting.is_saved_or_warning(self) -> Bool {
@@ -43,13 +43,17 @@ pub fn Sitting.show(edit self, place: Path) {
   claim identical(@saved, old @saved)
     or any folder.save(_, _, now, _, _) returned _ { identical(now, @saved) }
   claim if old @app.has_stale_feedback { @app.has_stale_feedback or folder.release returned _ }
+  claim before ui.quit() { last Sitting.save returned _ }
 
   view.show(edit @app)
 
-  is_retry_due = @saved_revision != @app.revision and ui.every("retry", retry_interval)
-  if @tried_revision != @app.revision or is_retry_due {
-    @save(place) catch e { @app.save_error = e.unquoted() }
+  is_retry_due = @app.save_error is not none and ui.every("retry", retry_interval)
+  is_quit_wanted = replace(edit @app.is_quit_wanted, false)
+  if @tried_revision != @app.revision or is_retry_due or is_quit_wanted {
+    @save(place) catch _ {}  // The screen shows why.
   }
+
+  if is_quit_wanted and @app.try_to_quit() { ui.quit() }
 
   if replace(edit @app.is_release_wanted, false) {
     var removed: Size = 0
@@ -85,16 +89,26 @@ fn Sitting.release(edit self, place: Path, edit removed: Size) -> Text {
   "Wrote {sheets} and the totals to {place.display()}/feedback. Withheld: {withheld}."
 }
 
+// Makes sure that marks.json holds the marks as they stand, or else puts up the warning. Even with
+// no change, the file may have been replaced or removed since it was saved.
 pub fn Sitting.save(edit self, place: Path) {
+  claim if succeeds { folder.save returned _ or folder.is_intact returned true }
+  claim (@app.save_error is none) == succeeds
   claim identical(@app.exam, old @app.exam)
   claim identical(@saved, if succeeds { @app.exam } else { old @saved })
   claim identical(@saved, old @saved)
     or any folder.save(_, _, now, _, _) returned _ { identical(now, @saved) }
 
-  if @saved_revision == @app.revision { return }
+  // A save that failed may have left the right file, but not safe from a power cut.
+  was_saved = @saved_revision == @app.revision and @app.save_error is none
+  if was_saved and folder.is_intact(place, @expected) { return }
 
   @tried_revision = @app.revision
-  folder.save(place, @saved, @app.exam, edit @expected, edit @app.removed_count)
+  folder.save(place, @saved, @app.exam, edit @expected, edit @app.removed_count) catch e {
+    @app.save_error = e.unquoted()
+    fail e
+  }
+
   @saved = @app.exam
   @saved_revision = @app.revision
   @app.save_error = none

@@ -310,6 +310,7 @@ type Step =
   | add(cost: Small)
   | release
   | restart(Small)
+  | lose_marks_file(is_replaced: Bool)
   | update(first: Small, count: Small, version: Small, author: Small?)
 
 // With more deductions than this, the list scrolls and the digits run out.
@@ -403,6 +404,26 @@ fn update_exam(
   (model.shown, model.ticks, model.shown_up) = (none, Set(), [])
 }
 
+// A file that has replaced the marks stops q until it's moved away. Either way, no mark is lost.
+fn lose_marks_file(edit desk: Desk, edit model: Model, is_replaced: Bool) {
+  _ = desk.press("\x1b\x1b")
+  (model.shown, model.ticks) = (none, Set())
+  if is_replaced {
+    io.save("exam/marks.json", "another")
+    expect desk.read("q").contains("NOT SAVED") and not desk.session.has_quit()
+    expect desk.wait_for_retry().contains("NOT SAVED")
+    expect io.read_text("exam/marks.json") == "another"
+    io.remove("exam/marks.json")
+    expect not desk.wait_for_retry().contains("NOT SAVED")
+  } else {
+    io.remove("exam/marks.json")
+    _ = desk.press("q")
+    expect desk.session.has_quit()
+    desk = Desk.resume()
+    model.shown_up = []
+  }
+}
+
 fn take_step(edit desk: Desk, edit model: Model, step: Step) {
   has_unconfirmed_ticks = model.ticks != model.opening_ticks()
   had_sources = not model.sources.is_empty()
@@ -464,6 +485,7 @@ fn take_step(edit desk: Desk, edit model: Model, step: Step) {
       desk = Desk.resume()
       (model.shown, model.ticks, model.shown_up) = (none, Set(), [])
     }
+    :lose_marks_file(is_replaced) => lose_marks_file(edit desk, edit model, is_replaced)
     :update(first, count, version, author) =>
       update_exam(edit desk, edit model, first, count, version, author)
   }
@@ -659,6 +681,31 @@ test "a sitting's own saves are never taken for someone else's, however they fai
   Fs.syncs_before_failure = none
   expect not desk.press(Errand.remark.keys).text().contains("NOT SAVED")
   expect folder.open(exam_folder).exam.questions == desk.sitting.app.exam.questions
+}
+
+test "wherever writing a missing marks file fails, q waits until it would last a power cut" {
+  var desk = Desk.with_answers(["one", "two"])
+  _ = desk.press("\r1\r1\r")
+  io.remove("exam/marks.json")
+  Fs.failing_changes = [each(0..8)]
+  screen = desk.read("q")
+  if not desk.session.has_quit() {
+    expect screen.contains("NOT SAVED")
+    _ = desk.press("q")
+  }
+
+  expect desk.session.has_quit()
+  Disk.restart(each(0..4))
+  expect saved_scores() == [2, 2]
+}
+
+test "a sitting that changes nothing writes nothing, but still notices a replaced file" {
+  var desk = Desk.with_old_key_0(["one"], Deduction { fault: "Off topic", cost: 1 }, [])
+  is_replaced = each(false, true)
+  if is_replaced { io.save("exam/marks.json", "another") }
+  changes = Fs.changes_tried
+  expect desk.read(each("fq", "q")).contains("NOT SAVED") == is_replaced
+  expect desk.session.has_quit() == not is_replaced and Fs.changes_tried == changes
 }
 
 // A class of those of these students who are present, with the first of its papers marked.

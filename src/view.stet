@@ -42,7 +42,7 @@ pub fn show(edit app: App) {
 
 fn footer(edit app: App, help: Str) {
   if ui.is_pressed(:backspace) { app.go_back() }
-  if ui.is_pressed(:char('q')) and app.try_to_quit() { ui.quit() }
+  if ui.is_pressed(:char('q')) { app.ask_to_quit() }
   ui.text(news(app), style: warning)
   ui.text(help, style: dim)
 }

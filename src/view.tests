@@ -74,7 +74,7 @@ test "the class is taken through one question, and then the next" {
 test "ticks aren't lost by leaving an answer" {
   var desk = Desk.new(2)
   expect desk.press("\r1{each(right, "q", backspace)}").contains("Press Enter to keep")
-  expect not desk.session.has_quit()
+  expect not desk.app.is_quit_wanted and not desk.session.has_quit()
   screen = desk.press(escape)
   expect screen.contains("Answer 1 (new)") and screen.contains("Score 5/5")
   expect desk.press(escape).contains("fully marked")
