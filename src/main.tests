@@ -989,3 +989,70 @@ test "however a sitting ends, its marks are in the marks file or the teacher is 
     }
   })
 }
+
+// Old sheets that are no current paper's
+
+fn update_with(rows: Str) {
+  write_file("late.csv", "student,Q1\n{rows}")
+  expect run_command(update_command).exit_code == 0
+}
+
+fn feedback_names() -> List<Text> {
+  feedback_paths().map(path => Text(path.trim_prefix("exam/feedback/")))
+}
+
+// Writes sheets for De and Cy, who came late, and puts back the marks file from before they joined.
+fn restore_to_before_an_update() {
+  first = start_a_and_b()
+  press(first, "\r\r\rf", "Wrote 2 sheets")
+  quit(first)
+  backup = read_marks()
+
+  update_with("De,d\nCy,c\n")
+  second = resume()
+  press(second, "\r\r\rf", "Wrote 4 sheets")
+  quit(second)
+  write_file(marks_path, backup)
+}
+
+test "late papers' sheets from before a restore raise the warning, and f removes them"
+    with scenarios {
+  with_files(() => {
+    restore_to_before_an_update()
+    first = resume()
+    expect screen(first).contains("doesn't match") and feedback_names().size == 5
+    _ = screen_after(first, "f")
+    expect words_on(first).contains("Removed 2 old files")
+    expect feedback_names() == ["01-ann.txt", "02-bo.txt", "totals.csv"]
+    quit(first)
+
+    update_with("Cy,c\nDee,d\n")
+    press(resume(), "\r1\r1\rf", "Wrote 4 sheets")
+    expect feedback_names() == ["01-ann.txt", "02-bo.txt", "03-cy.txt", "04-dee.txt", "totals.csv"]
+    expect read_file("exam/feedback/03-cy.txt") is some(sheet)
+      and sheet.starts_with("Cy\nTotal: 2/4\n")
+  })
+}
+
+test "old sheets go even if other papers have taken their numbers, and her own files stay"
+    with scenarios {
+  with_files(() => {
+    restore_to_before_an_update()
+    sheet = read_file("exam/feedback/04-cy.txt") else panic("it was just written")
+    write_file("exam/feedback/04-cy copy.txt", sheet)
+    write_file("exam/feedback/2026-report.txt", "Went well")
+    update_with("Cy,c\nDee,d\n")
+
+    process = resume()
+    expect screen(process).contains("doesn't match")
+    press(process, "f", "Wrote 2 sheets")
+    expect feedback_names()
+      == ["01-ann.txt", "02-bo.txt", "04-cy copy.txt", "2026-report.txt", "totals.csv"]
+    table = read_file(totals_table) else panic("it was just written")
+    expect csv.rows(table, ',')[1..].map(cells => cells[2]) == ["4", "4", "withheld", "withheld"]
+    expect read_file("exam/feedback/04-cy copy.txt") == sheet
+    expect read_file("exam/feedback/2026-report.txt") == "Went well"
+    quit(process)
+    expect not screen(resume()).contains("doesn't match")
+  })
+}
