@@ -2,6 +2,7 @@
 import csv
 import io
 import system { FakeDisk }
+import unicode
 import extra/tui
 import ./answers_file
 import ./question { Deduction, Question }
@@ -1104,4 +1105,87 @@ test "wherever f fails, each old file that it removed is reported once" (
     reported += removals_on(desk.read("f"))
     expect reported == before.count((name, _) => not written_feedback().has(name))
   }
+}
+
+// A spreadsheet's cell can hold any of these.
+table OddName | text: Str {
+  plain       | "Cy"
+  accented    | "İpek O'Neil-ΟΔΟΣ"
+  no_letters  | "???"
+  numeric     | "07"
+  two_lines   | "Ann\r\n\r\nLee"
+  control     | "A\x1b[2Jb"
+}
+
+type Name = odd(OddName) | long(OddName) | other(Text)
+type Names = List<Name> where it.size <= 3
+
+// Loads a class of these, less any that a file would be refused for, and marks its first papers.
+fn class_of(names: [Name], marked: Size) -> Exam {
+  var table = csv.Writer.for_programs(','), seen = Set<Text>()
+  table.write_row(["student", "Q1"])
+  for name in names + [:other("Zed")] {
+    student = match name {
+      :odd(odd) => Text(odd.text)
+      :long(odd) => odd.text.repeat(60)
+      :other(text) => text
+    }
+
+    if not student.is_blank() and seen.add(unicode.name_key(student)) {
+      table.write_row([student, "ice"])
+    }
+  }
+
+  var exam = answers_file.parse(table.take_text(), rubric_file.parse("Q1 (5)"), 7).exam
+  for paper in 0..min(marked, exam.paper_count()) { exam.apply(0, :mark(paper, Set())) }
+  exam
+}
+
+// For each sheet, files that are nearly one: its text under other names, and other text under a
+// name that it could have had.
+fn files_like(released: Map<Text, Text>) -> Map<Text, Text> {
+  var files = Map<Text, Text>()
+  for name, text in released {
+    (_, some(rest)) = name.cut('-') else continue
+    for other in [name.replace(".txt", " copy.txt"), "0{name}", "00-{rest}", "{name}.bak"] {
+      files[other] = text
+    }
+
+    files["50-by-{rest}"] = text
+    files["51-{rest}"] = "Went well\n{text}"
+    files["52-{rest}"] = text.replace("\nTotal: 5/5", "")
+    files["53-{rest}"] = ""
+  }
+
+  files
+}
+
+test "whichever class was released before, f leaves only current sheets and her own files" (
+  classes: [Names; 2],
+  marked: [Small; 2],
+  has_lost_table: Bool,
+) {
+  set_time_limit(120s)
+  later = class_of(classes[1], marked[1])
+  _ = Desk.load(later)
+  var wanted = feedback_after_release()
+
+  _ = Desk.load(class_of(classes[0], 4 - marked[0]))
+  for name, text in files_like(feedback_after_release()) {
+    Fs.write_file("exam/feedback/{name}", text)
+    wanted[name] = text
+  }
+
+  if has_lost_table { io.remove("exam/feedback/totals.csv") }
+  io.save("exam/marks.json", later.encode())
+  before = written_feedback()
+
+  var desk = Desk.resume()
+  has_warning = desk.read("").contains(stale_warning)
+  expect written_feedback() == before
+  screen = desk.read("f")
+  expect written_feedback() == wanted
+  expect has_warning == not lost_from(before).is_empty()
+  expect removals_on(screen) == before.count((name, _) => not wanted.has(name))
+  expect not screen.contains(stale_warning) and not warns_on_opening()
 }
