@@ -19,6 +19,7 @@
 12. Copied ticks count for nothing until I confirm them, and confirming them changes no other answer's mark.
 13. Ticks are copied only from the current marks of the same text in the same question, and only when those all agree.
 14. If a sitting ends and marks.json doesn't hold its confirmed marks, I'm told.
+15. After `f` succeeds, every sheet in feedback/ is a fully marked paper's current one, and my own files are untouched.
 
 ## Other rules
 - Two students can't have the same name, ignoring case. Columns that the rubric doesn't name are reported and left out, and empty rows are skipped.
@@ -45,7 +46,9 @@
 - A missing marks.json is written again at the next change or retry, before `f` writes anything, or on the way out. If the exam's whole folder has gone, that's a failed save.
 - A paper that isn't fully marked has no sheet, and its row in totals.csv says "withheld" and has no scores.
 - The headings in totals.csv stay as the rubric has them, even if a spreadsheet would take one for a number or a date.
-- The sheets and totals.csv belong to the program, which replaces or deletes them even if they were edited. It leaves other files in feedback/ alone.
+- The sheets and totals.csv belong to the program, which replaces or deletes them even if they were edited. It leaves other files in feedback/ alone, apart from old sheets, which README.md defines.
+- An old sheet is a plain file, never a link or a folder, and its line endings don't matter. Its name is all that's above the first line that starts "Total: ". If that's several lines, as an underlined title of mine would be, a question's score has to follow the total too. Only `f` removes one.
+- If a file is named like an old sheet but can't be read, `f` fails and writes nothing, since it can't tell whose the file is.
 - Opening an exam deletes nothing, so sheets from before marks.json was restored stay until `f`. If `f` would change or remove a sheet or totals.csv that's there, even one that I edited, the overview warns until `f` succeeds. A missing file doesn't count, and nor does one of my own.
 - If the feedback can't be read on opening, the exam still opens, and the screen says that it couldn't be checked.
 - If feedback/ can't be read, or is a link that leads out of the exam's folder, nothing is saved until that's mended, since outdated sheets couldn't be removed.

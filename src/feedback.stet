@@ -47,8 +47,51 @@ pub fn withheld_names(exam: Exam) -> List<Text> {
 // Whether some exam's sheet or table could have this name.
 pub fn is_feedback_name(name: Str) -> Bool {
   (number, rest) = name.cut('-')
-  is_sheet = number.size >= 2 and number.parse_digits(10) is not none and rest is not none
-  name == table_name or (is_sheet and name.ends_with(".txt"))
+  is_numbered = number.size >= 2 and number.parse_digits(10) is not none and rest is not none
+  name == table_name or (is_numbered and name.ends_with(".txt"))
+}
+
+// Those of these names that a sheet could have, but that no paper of this exam does.
+pub fn stray_names(exam: Exam, names: Set<Text>) -> List<Text> {
+  names.keys().filter(name => {
+    paper = paper_in(name) else return false
+    paper >= exam.paper_count() or name != sheet_name(paper, exam.outcome(paper).student)
+  })
+}
+
+// Whether a file opens with a student's name and a total, and is called just what that student's
+// sheet would be under some number.
+pub fn is_sheet(name: Str, contents: [u8]) -> Bool {
+  paper_in(name) is some(paper)
+    and student_in(contents) is some(student)
+    and name == sheet_name(paper, student)
+}
+
+// Returns none unless some student's sheet would have exactly this name.
+fn paper_in(name: Str) -> Size? {
+  (number, rest) = name.cut('-')
+  paper = try Size.of((try number.parse_digits(10)) - 1)
+  slug = try (try rest).strip_suffix(".txt")
+  if name == sheet_name(paper, slug) { paper } else { none }
+}
+
+// Returns none unless the file opens as a sheet does. An editor may have changed its line endings.
+fn student_in(contents: [u8]) -> Str? {
+  (above, some(below)) = contents.cut_bytes("\nTotal: ") else return none
+  student = (try above.utf8()).trim_suffix("\r")
+  if student.is_empty() or student != unicode.trim(student) { return none }
+
+  lines = below.split('\n')
+  if not is_score(try lines.first()) { return none }
+
+  // A name can have line breaks, but so has an underlined title, so ask for a question too.
+  if student.has('\n') and not is_score((try lines.get(2)).cut_last(' ').1 else []) { return none }
+  student
+}
+
+fn is_score(text: [u8]) -> Bool {
+  parts = text.trim_end().split('/').list()
+  parts.size == 2 and parts.all(part => not part.is_empty() and part.all(byte => byte.is_digit()))
 }
 
 // The number keeps apart two names that have the same letters.

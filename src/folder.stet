@@ -1,5 +1,6 @@
 // The folder that an exam is marked in. One file there holds the answers, the rubric and the marks,
 // so that a crash can't leave them out of step.
+import file_details
 import io
 import ./exam { Exam }
 import ./feedback
@@ -112,11 +113,25 @@ pub fn outdated_count(folder: Path, was: Exam, now: Exam) -> Size {
   outdated_names(present, was, now).size
 }
 
-// A withheld paper can still have a sheet if marks.json was restored.
-fn withdraw_withheld(sheets: Path, exam: Exam, edit removed: Size) {
+// If marks.json was restored, there can be a sheet for a paper that's withheld, or for one that the
+// exam no longer has.
+fn withdraw_leftovers(sheets: Path, exam: Exam, edit removed: Size) {
   present = names_in(sheets) else return
-  stale = feedback.withheld_names(exam).filter(name => present.has(name))
-  remove_files(sheets, stale, edit removed)
+  withheld = feedback.withheld_names(exam).filter(name => present.has(name))
+  strays = feedback.stray_names(exam, present).filter(name => holds_sheet(sheets, name))
+  remove_files(sheets, withheld + strays, edit removed)
+}
+
+// The program writes only plain files, so a link, a folder or a pipe is the teacher's own.
+fn holds_sheet(sheets: Path, name: Str) -> Bool {
+  file: Path = "{sheets}/{name}"
+  {
+    file_details.metadata(file, follow: false) is some(found)
+      and found.kind is :file
+      and feedback.is_sheet(name, io.read(file))
+  } catch e {
+    fail without_name(e, sheets)
+  }
 }
 
 fn remove_files(sheets: Path, names: [Text], edit removed: Size) {
@@ -141,6 +156,15 @@ pub fn has_stale_feedback(folder: Path, exam: Exam) -> Bool {
     if not present.has(file.name) { continue }
     is_stale = differs("{sheets}/{file.name}", file.text) catch e {
       unread = without_name(e, sheets)
+      continue
+    }
+
+    if is_stale { return true }
+  }
+
+  for name in feedback.stray_names(exam, present) {
+    is_stale = holds_sheet(sheets, name) catch e {
+      unread = e
       continue
     }
 
@@ -172,7 +196,7 @@ pub fn release(folder: Path, exam: Exam, edit expected: Expected, edit removed: 
 
   refuse_if_replaced(folder, edit expected)
   sheets = feedback_folder(folder)
-  withdraw_withheld(sheets, exam, edit removed)
+  withdraw_leftovers(sheets, exam, edit removed)
   if exam.finished_count() == 0 { return }
 
   io.make_folders(sheets)

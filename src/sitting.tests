@@ -1,5 +1,6 @@
 // These tests run a sitting on a fake disk, with a Session in place of a terminal.
 import csv
+import file_details
 import io
 import system { FakeDisk }
 import unicode
@@ -1188,4 +1189,41 @@ test "whichever class was released before, f leaves only current sheets and her 
   expect has_warning == not lost_from(before).is_empty()
   expect removals_on(screen) == before.count((name, _) => not wanted.has(name))
   expect not screen.contains(stale_warning) and not warns_on_opening()
+}
+
+const old_sheet = "Cy\nTotal: 4/4\n"
+
+test "a link, a folder or a file that isn't text is her own, whatever it's called" {
+  var desk = Desk.with_answers(["one"])
+  _ = desk.press("\r\rf")
+  Fs.write_file("elsewhere.txt", old_sheet)
+  Fs.write_file("exam/feedback/03-cy.txt/03-cy.txt", old_sheet)
+  Fs.files["exam/feedback/04-cy.txt"] = [0xff, 0xfe]
+  file_details.make_symlink("/here/elsewhere.txt", "exam/feedback/05-cy.txt")
+  names = io.list_names("exam/feedback")
+
+  desk = Desk.resume()
+  screen = desk.read("")
+  expect not screen.contains(stale_warning) and not screen.contains("Can't")
+  expect desk.read("f").contains("Wrote 1 sheet") and io.list_names("exam/feedback") == names
+}
+
+test "f doesn't succeed beside a file that may be an old sheet, but can't be read" {
+  var desk = Desk.with_answers(["one"])
+  _ = desk.press("\r\rf")
+  (name, may_be_sheet) = each(("04-cy.txt", true), ("04-cy copy.txt", false))
+  Fs.write_file("exam/feedback/{name}", old_sheet)
+  Fs.denied = ["exam/feedback/{name}"]
+
+  desk = Desk.resume()
+  for (keys, message) in [
+    ("", "Can't check that the feedback"),
+    ("f", "Can't write the feedback"),
+  ] {
+    screen = desk.read(keys)
+    expect screen.contains(message) == may_be_sheet and not screen.contains("-cy")
+  }
+
+  Fs.write_file("exam/feedback/05-cy.txt", old_sheet)
+  expect warns_on_opening()
 }
