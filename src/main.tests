@@ -1056,3 +1056,32 @@ test "old sheets go even if other papers have taken their numbers, and her own f
     expect not screen(resume()).contains("doesn't match")
   })
 }
+
+// Columns that won't be marked
+
+// Loads the file and updates from it. Each has to go ahead, and report just these lines.
+fn expect_column_reports(answers: Str, loaded: Str, reports: [Str]) {
+  write_file("answers.csv", answers)
+  stderr = reports.map(report => "rubric: {report}\n").join("")
+  expect run_command(load_command) == CommandResult { stdout: "{loaded}\n", stderr }
+  expect run_command("update exam answers.csv")
+    == CommandResult { stdout: "Nothing to update.\n", stderr }
+  expect run_command("update exam answers.csv --dry-run")
+    == CommandResult { stdout: "Nothing to update.\n{dry_run_line}\n", stderr }
+}
+
+test "a column with no heading is reported once, if it holds any text" with scenarios {
+  with_files(() => {
+    (answers, papers, column) = each(
+      (
+        "student,Q1,\nAnn,It is lighter,because it is less dense\nBo,,It is less dense\n",
+        "2 papers",
+        3,
+      ),
+      ("student,Q1,,\nAnn,a, ,x\n", "1 paper", 4),
+    )
+
+    report = "column {column} has no heading, so its text won't be marked"
+    expect_column_reports(answers, "Loaded {papers} with 1 question.", [report])
+  })
+}
