@@ -1085,3 +1085,45 @@ test "a column with no heading is reported once, if it holds any text" with scen
     expect_column_reports(answers, "Loaded {papers} with 1 question.", [report])
   })
 }
+
+table Heading | text: Str {
+  missing     | ""
+  spaces      | "\u{a0} "
+  comments    | "Comments"
+  time        | "Time"
+}
+
+// A column that isn't in the rubric. `at` is how many columns are to its left when it's put in.
+data Extra { heading: Heading, at: u8, is_written: [Bool; 2] }
+type Extras = List<Extra> where it.size <= 4
+
+test "whatever other columns a file has, each with a heading or any text is reported" (
+  extras: Extras,
+) with scenarios {
+  set_time_limit(120s)
+  var columns: List<List<Text>> = [["student", "Ann", "Bo"], ["Q1", "a", ""]]
+  for number, extra in extras {
+    heading = extra.heading.text
+    unique = if heading.is_blank() { " ".repeat(number * heading.size) } else { "{number}" }
+    cells = extra.is_written.map(is_written => Text(if is_written { "x" } else { " " }))
+    columns.insert(extra.at % (columns.size + 1), ["{heading}{unique}", cells[0], cells[1]])
+  }
+
+  var reports = List<Text>()
+  for at, column in columns {
+    if column[0].starts_with("Comments") or column[0].starts_with("Time") {
+      reports.push("the column {column[0]} isn't in the rubric, so it won't be marked")
+    } else if column.has("x") {
+      reports.push("column {at + 1} has no heading, so its text won't be marked")
+    }
+  }
+
+  rows = [0, 1, 2].map(row => columns.map(column => column[row]).join(","))
+  with_files(() => {
+    expect_column_reports(
+      rows.join("\n"),
+      "Loaded 2 papers with 1 question.",
+      reports.map(it => it[..]),
+    )
+  })
+}
