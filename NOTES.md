@@ -20,9 +20,10 @@
 13. Ticks are copied only from the current marks of the same text in the same question, and only when those all agree.
 14. If a sitting ends and marks.json doesn't hold its confirmed marks, I'm told.
 15. After `f` succeeds, every sheet in feedback/ is a fully marked paper's current one, and my own files are untouched.
+16. No column that holds a student's text is left out without my being told.
 
 ## Other rules
-- Two students can't have the same name, ignoring case. Columns that the rubric doesn't name are reported and left out, and empty rows are skipped.
+- Two students can't have the same name, ignoring case. Empty rows below the headings are skipped, and a cell of only white space counts as empty.
 - In the rubric, a line that starts with `#` is a note. A cost may be zero, or more than the maximum.
 - `load` never replaces an exam. It also refuses a folder whose feedback/ has a totals.csv, or a file that's named like a sheet.
 - Only one `mark` or `update` can have a folder open, and a dry run counts.

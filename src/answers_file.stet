@@ -8,13 +8,16 @@ import ./rubric_file { Problem, Section }
 const student_column = "student"
 const separators: List<csv.Separator> = [',', ';', '\t', '|']
 
-// `unused_columns` are reported, since one may be a question that the rubric left out.
-pub data Loaded { exam: Exam, unused_columns: List<Text> }
+// These are reported, since one may be a question that the rubric left out, or hold an answer that
+// landed in the wrong cell. `number` counts from 1.
+pub type UnusedColumn = named(heading: Text) | unnamed(number: Size)
+
+pub data Loaded { exam: Exam, unused_columns: List<UnusedColumn> }
 
 // `line` is where its row is in the file, and `answers` has one for each question.
 pub data Paper { line: Int, student: Text, answers: List<Text> }
 
-pub data Contents { papers: List<Paper>, unused_columns: List<Text> }
+pub data Contents { papers: List<Paper>, unused_columns: List<UnusedColumn> }
 
 pub fn parse(text: Str, sections: [Section], seed: u32) -> Loaded {
   contents = read_papers(text, sections.map(section => section.name))
@@ -38,7 +41,7 @@ fn read_rows(text: Str, questions: [Text]) -> Contents {
     fail Problem { message: "a question can't be called {student_column}" }
   }
 
-  var papers = List<Paper>(), seen = Set<Text>()
+  var papers = List<Paper>(), seen = Set<Text>(), has_text = List.filled(headings.size, false)
   while reader.next() {
     if reader.row.all(cell => cell.is_blank()) { continue }
     student = unicode.trim(reader.row[student_at])
@@ -52,14 +55,20 @@ fn read_rows(text: Str, questions: [Text]) -> Contents {
 
     answers = answers_at.map(at => tidy(reader.row[at]))
     papers.push(Paper { line: reader.line, student, answers })
+    for at, cell in reader.row {
+      if not cell.is_blank() { has_text[at] = true }
+    }
   }
 
   if papers.is_empty() { fail Problem { message: "it has no students" } }
 
-  var unused_columns = List<Text>()
+  var unused_columns = List<UnusedColumn>()
   for at, heading in headings {
-    if at != student_at and not answers_at.has(at) and not heading.is_blank() {
-      unused_columns.push(heading)
+    if at == student_at or answers_at.has(at) { continue }
+    if not heading.is_blank() {
+      unused_columns.push(:named(heading))
+    } else if has_text[at] {
+      unused_columns.push(:unnamed(at + 1))
     }
   }
 

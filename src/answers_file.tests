@@ -13,7 +13,7 @@ test "columns are found by name, and the rest are reported" {
   texts = loaded.exam.questions.map(part => part.answers.map(answer => answer.text))
   expect texts == [["x,\ny", "z"], ["b", ""]]
   expect loaded.exam.outcome(0).student == "Ann" and loaded.exam.outcome(1).student == "Bo"
-  expect loaded.unused_columns == ["Time"]
+  expect loaded.unused_columns == [:named("Time")]
 }
 
 test "semicolons and tabs separate cells too" {

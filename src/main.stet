@@ -134,9 +134,14 @@ fn save_update(
   }
 }
 
-fn report_unused(columns: [Text]) {
+fn report_unused(columns: [answers_file.UnusedColumn]) {
   for column in columns {
-    Log.line("rubric: the column {column} isn't in the rubric, so it won't be marked")
+    match column {
+      :named(heading) =>
+        Log.line("rubric: the column {heading} isn't in the rubric, so it won't be marked")
+      :unnamed(number) =>
+        Log.line("rubric: column {number} has no heading, so its text won't be marked")
+    }
   }
 }
 
