@@ -1127,3 +1127,45 @@ test "whatever other columns a file has, each with a heading or any text is repo
     )
   })
 }
+
+// Bars in the rubric
+
+test "a fault or a comment can hold a bar, on the screen and on the sheet" with scenarios {
+  with_files(() => {
+    rubric = """
+      Q1 (4) Why?
+      -2 Forgot that |x| has two cases | Both 3 and -3 work.
+      -1 Swapped P(A|B)
+      -1 No units |
+      -1 Sign | Use |x| | not x.
+      """
+    write_file("rubric.txt", rubric)
+    process = load_and_start()
+    shown = screen_after(process, "\r")
+    rows = shown.lines().filter_map(line => line.cut_text("[ ]  ").1)
+    expect rows[1..].map(row => Text(row.cut_text("0 so far").0.trim())) == [
+      "-2 Forgot that |x| has two cases  Both 3 and -3 work.",
+      "-1 Swapped P(A|B)",
+      "-1 No units",
+      "-1 Sign  Use |x| | not x.",
+    ]
+
+    press(process, "1234\r\rf", "Wrote 2 sheets")
+    expect read_file(ann_sheet) == """
+      Ann
+      Total: 0/4
+
+      Q1: 0/4
+      Why?
+        > It floats.
+        -2 Forgot that |x| has two cases
+           Both 3 and -3 work.
+        -1 Swapped P(A|B)
+        -1 No units
+        -1 Sign
+           Use |x| | not x.
+        A question never scores below zero.
+
+      """
+  })
+}
