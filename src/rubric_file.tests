@@ -42,3 +42,35 @@ test "no text causes a panic" (heading: Text, deduction: Text) {
   _ = problem_in(heading)
   _ = problem_in("Q1 (1)\n-{deduction}")
 }
+
+table Word | text: Str {
+  plain    | "é"
+  absolute | "|x|"
+  given    | "P(A|B)"
+  opening  | "|x"
+  closing  | "x|"
+  double   | "||"
+  bar      | "|"
+}
+
+table Gap  | text: Str {
+  space    | " "
+  tab      | "\t"
+  spaces   | "  "
+  no_break | "\u{a0}"
+}
+
+type FaultWord = Word where it is not :bar
+
+test "a fault and a comment are read as they were written, if the fault has no bar on its own" (
+  first: FaultWord,
+  rest: List<(Gap, FaultWord)>,
+  gap: Gap,
+  comment_words: List<(Gap, Word)>?,
+) {
+  fault = first.text + rest.map(((before, word)) => before.text + word.text).join("")
+  comment = (comment_words else []).map(((before, word)) => before.text + word.text).join("")
+  ending = if comment_words is none { "" } else { "{gap.text}|{comment}" }
+  expect parse("Q1 (4)\n-1 {fault}{ending}")[0].deductions
+    == [Deduction { fault, cost: 1, comment: unicode.trim(comment) }]
+}
