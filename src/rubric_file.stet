@@ -65,9 +65,24 @@ fn parse_heading(line: Str) -> Section? {
 }
 
 fn parse_deduction(line: Str) -> Deduction? {
-  (before, comment) = line.cut('|')
+  (before, comment) = cut_at_comment(line)
   cost = try before.words().first()
   fault = unicode.trim(before.trim_start()[cost.size..])
   if fault.is_empty() { return none }
-  Deduction { fault, cost: try parse_points(cost), comment: unicode.trim(comment else "") }
+  Deduction { fault, cost: try parse_points(cost), comment: unicode.trim(comment) }
+}
+
+// The comment starts at the first bar that stands alone. Any other is text, as in |x| or P(A|B).
+fn cut_at_comment(line: Str) -> (Str, Str) {
+  var previous: Char? = none
+  for (at, char) in unicode.char_indices(line) {
+    if char == '|' and previous is some(left) and left.is_space() {
+      rest = line[at + 1..]
+      if rest.chars.first() is not some(right) or right.is_space() { return (line[..at], rest) }
+    }
+
+    previous = char
+  }
+
+  (line, "")
 }
