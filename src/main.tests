@@ -1086,6 +1086,19 @@ test "a column with no heading is reported once, if it holds any text" with scen
   })
 }
 
+test "columns that won't be marked may share a heading, and one that will be can't" with scenarios {
+  with_files(() => {
+    write_file("rubric.txt", "Q1 (4) Why?\nQ2 (3) How fast?\n")
+    write_file("late.csv", "student,Q1,Q1,Q2\nAnn,a,b,c\n")
+    report = "the column Comments isn't in the rubric, so it won't be marked"
+    answers = "student,Q1,Comments,Q2,Comments\nAnn,a,,b,\n"
+    expect_column_reports(answers, "Loaded 1 paper with 2 questions.", [report, report])
+
+    expect_refusal("load other late.csv rubric.txt", "more than one column is called Q1")
+    expect_update_refusal(update_command, "more than one column is called Q1")
+  })
+}
+
 table Heading | text: Str {
   missing     | ""
   spaces      | "\u{a0} "
