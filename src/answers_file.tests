@@ -99,3 +99,17 @@ test "a paper has the line that an error in its row would give" {
   expect read_papers(text, ["Q1", "Q2"]).papers.map(paper => paper.line) == [2, 6]
   expect problem_in(text.replace("Bo", "")) == "line 6: the student has no name"
 }
+
+test "a repeated heading is refused just when its column is needed, and the message names it" {
+  name = each("student", "Q1", "Q2", "Time")
+  again = each(Text(name), name.upper_ascii(), " {name} ")
+  wanted = if name == "Time" { "no problem" } else { "more than one column is called {name}" }
+  expect problem_in("student,Q1,Q2,Time,{again}\nAnn,a,b,c,d") == wanted
+  expect problem_in("{again},student,Q1,Q2,Time\nAnn,a,b,c,d") == wanted
+}
+
+test "a row with too few cells or too many is refused, even if they're empty" {
+  row = each("Bo,\"c\nd\"", "Bo,c,d,", "Bo,c,d,\"e", ",,,", " ")
+  expect problem_in("student,Q1,Q2\nAnn,a,b\n{row}\n")
+    == "a row has a different number of cells than the header, on line 3"
+}

@@ -1115,16 +1115,14 @@ test "whatever other columns a file has, each with a heading or any text is repo
 ) with scenarios {
   set_time_limit(120s)
   var columns: List<List<Text>> = [["student", "Ann", "Bo"], ["Q1", "a", ""]]
-  for number, extra in extras {
-    heading = extra.heading.text
-    unique = if heading.is_blank() { " ".repeat(number * heading.size) } else { "{number}" }
+  for extra in extras {
     cells = extra.is_written.map(is_written => Text(if is_written { "x" } else { " " }))
-    columns.insert(extra.at % (columns.size + 1), ["{heading}{unique}", cells[0], cells[1]])
+    columns.insert(extra.at % (columns.size + 1), [extra.heading.text, cells[0], cells[1]])
   }
 
   var reports = List<Text>()
   for at, column in columns {
-    if column[0].starts_with("Comments") or column[0].starts_with("Time") {
+    if column[0] is "Comments" | "Time" {
       reports.push("the column {column[0]} isn't in the rubric, so it won't be marked")
     } else if column.has("x") {
       reports.push("column {at + 1} has no heading, so its text won't be marked")
