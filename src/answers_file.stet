@@ -33,8 +33,9 @@ pub fn read_papers(text: Str, questions: [Text]) -> Contents {
 }
 
 fn read_rows(text: Str, questions: [Text]) -> Contents {
-  var reader = csv.named_reader(text, find_separator(text, questions))
-  headings = copy reader.names
+  // A named reader would refuse any repeated heading, even of columns that won't be marked.
+  var reader = csv.reader(text, find_separator(text, questions))
+  headings: List<Text> = if reader.next() { copy reader.row } else { [] }
   student_at = find_column(headings, student_column)
   answers_at = questions.map(name => find_column(headings, name))
   if answers_at.has(student_at) {
@@ -42,7 +43,7 @@ fn read_rows(text: Str, questions: [Text]) -> Contents {
   }
 
   var papers = List<Paper>(), seen = Set<Text>(), has_text = List.filled(headings.size, false)
-  while reader.next() {
+  while next_row(edit reader, headings.size) {
     if reader.row.all(cell => cell.is_blank()) { continue }
     student = unicode.trim(reader.row[student_at])
     if student.is_empty() {
@@ -73,6 +74,20 @@ fn read_rows(text: Str, questions: [Text]) -> Contents {
   }
 
   Contents { papers, unused_columns }
+}
+
+// Returns false if no rows are left, and fails unless the next has a cell for each heading.
+fn next_row(edit reader: csv.Reader, width: Size) -> Bool {
+  reader.max_cells = width
+  has_row = reader.next() catch csv.ParseError { kind: :too_many_cells, line } {
+    fail csv.ParseError { line, kind: :wrong_cell_count }
+  }
+
+  if has_row and reader.row.size != width {
+    fail csv.ParseError { line: reader.line, kind: :wrong_cell_count }
+  }
+
+  has_row
 }
 
 // The separator that finds the most of the wanted columns. Only the headings are looked at, since
