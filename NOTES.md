@@ -1,8 +1,7 @@
 # Notes
 
 ## Open questions
-- Should a consistency check open with copied ticks? For rule 5 it does, but only if another student's answer with that text is marked too, or every check would show its own mark. So a check of a common answer tests little, and if I remember marking a text just once, the missing line hints at a check.
-- Should a blank answer get the points that I gave another blank one? For rule 7 it doesn't: it opens with key 0 as well as the copied ticks.
+- Should `f` go ahead beside a file that's named like an old sheet but can't be read? For rule 15 it fails and writes nothing, since it can't tell whose the file is. So an unreadable `2026-report.txt` of my own holds up the feedback until I move it.
 
 ## Rules that must always hold
 1. Answers to one question with the same deductions get the same whole-number score, between zero and the maximum, whenever they were marked.
@@ -30,7 +29,7 @@
 - Each question's answers come in their own shuffled order, which stays the same through sittings and updates. An update's new papers take the next numbers, shuffled among themselves. Those that were sent back come first, and any that were skipped come round again.
 - Finishing a question stops at the overview.
 - A new answer opens with the deductions of the marked answers that have exactly its text, and says "Same text as an answer that you've marked.", even if they have none. One that an update added, filled in or replaced is new too. A second look or a marked answer copies nothing.
-- A check copies ticks as a new answer does, if another student's answer with its text is marked. Its own mark has to agree too, and is never copied alone.
+- A check copies ticks as a new answer does, if another student's answer with its text is marked. Its own mark has to agree too, and is never copied alone. So a check of a common answer tests little, and if I remember marking a text just once, the missing line hints at a check.
 - A change to the rubric copies nothing onto the answer on the screen, even if it leaves the marks agreeing. If a split sends back the answers that its ticks came from, the line goes, the split deduction is unticked, and the other ticks stay as if I had made them: Enter confirms them, and Esc drops them.
 - A blank answer that's waiting, whether new or sent back by any split, opens with key 0 ticked, along with any deductions that it kept or copied, and no split unticks that key. I can untick it, and still have to confirm it.
 - Ticks don't count until Enter. Leaving an answer with unconfirmed ticks is refused, but Ctrl-C drops them. I can leave copied ticks that I haven't changed, and Esc puts back ones that I have.
@@ -49,7 +48,6 @@
 - The headings in totals.csv stay as the rubric has them, even if a spreadsheet would take one for a number or a date.
 - The sheets and totals.csv belong to the program, which replaces or deletes them even if they were edited. It leaves other files in feedback/ alone, apart from old sheets, which README.md defines.
 - An old sheet is a plain file, never a link or a folder, and its line endings don't matter. Its name is all that's above the first line that starts "Total: ". If that's several lines, as an underlined title of mine would be, a question's score has to follow the total too. Only `f` removes one.
-- If a file is named like an old sheet but can't be read, `f` fails and writes nothing, since it can't tell whose the file is.
 - Opening an exam deletes nothing, so sheets from before marks.json was restored stay until `f`. If `f` would change or remove a sheet or totals.csv that's there, even one that I edited, the overview warns until `f` succeeds. A missing file doesn't count, and nor does one of my own.
 - If the feedback can't be read on opening, the exam still opens, and the screen says that it couldn't be checked.
 - If feedback/ can't be read, or is a link that leads out of the exam's folder, nothing is saved until that's mended, since outdated sheets couldn't be removed.

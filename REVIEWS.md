@@ -1,4 +1,5 @@
 # Reviews
+Bugs 1 to 4 have since been fixed, and so has the fault that was cut at a bar. Bug 5 is open.
 
 ## 2027-01-06, of b6cc73c
 I drove the built program in a terminal, and found two bugs. Both need marks.json to be replaced from outside the program.
