@@ -1,25 +1,17 @@
 # Notes
 
-## Open questions
-- Should `f` go ahead beside a file that's named like an old sheet but can't be read? For rule 15 it fails and writes nothing, since it can't tell whose the file is. So an unreadable `2026-report.txt` of my own holds up the feedback until I move it.
-
 ## Rules that must always hold
 1. Answers to one question with the same deductions get the same whole-number score, between zero and the maximum, whenever they were marked.
 2. Splitting a deduction sends back exactly the answers that carried it, key 0 included, and they keep their other deductions.
-3. No total is released while part of that paper is unmarked, and a released total is the sum of that paper's current scores. A change deletes the sheets that it makes wrong, but copies made elsewhere are out of reach.
-4. I never see a student's name while I mark. Answers are shown as written, so a name inside one isn't hidden.
+3. No total is released while part of that paper is unmarked, and a released total is the sum of that paper's current scores. A change deletes the sheets that it makes wrong, though copies made elsewhere are out of reach. After `f` succeeds, every sheet in feedback/ is a fully marked paper's current one, and my own files are untouched.
+4. I never see a student's name while I mark, even in a message about feedback. Answers are shown as written, so a name inside one isn't hidden.
 5. I can't tell a consistency check from a new answer, except that a split may show up the one on the screen. A check never changes a mark unless I say so: when one differs I choose, and the first mark stands until then.
-6. A mark that I've confirmed is never lost without my being told, even if the power fails.
+6. A mark that I've confirmed is never lost without my being told, even if the power fails, or a sitting ends and marks.json doesn't hold it.
 7. Pressing only Enter never gives points to a blank answer that's waiting.
-8. Nothing that the screen says about feedback names a student.
-9. An update changes no mark, except on the answers that it fills in or replaces, and no mark ever stands on text that I haven't confirmed.
-10. An update goes in whole or not at all, even if the power fails.
-11. Repeating an update that succeeded changes nothing.
-12. Copied ticks count for nothing until I confirm them, and confirming them changes no other answer's mark.
-13. Ticks are copied only from the current marks of the same text in the same question, and only when those all agree.
-14. If a sitting ends and marks.json doesn't hold its confirmed marks, I'm told.
-15. After `f` succeeds, every sheet in feedback/ is a fully marked paper's current one, and my own files are untouched.
-16. No column that holds a student's text is left out without my being told.
+8. An update changes no mark, except on the answers that it fills in or replaces, and no mark ever stands on text that I haven't confirmed.
+9. An update goes in whole or not at all, even if the power fails, and repeating one that succeeded changes nothing.
+10. Ticks are copied only from the current marks of the same text in the same question, and only when those all agree. They count for nothing until I confirm them, and confirming them changes no other answer's mark.
+11. No column that holds a student's text is left out without my being told.
 
 ## Other rules
 - Two students can't have the same name, ignoring case. Empty rows below the headings are skipped, and a cell of only white space counts as empty.
@@ -49,6 +41,7 @@
 - The sheets and totals.csv belong to the program, which replaces or deletes them even if they were edited. It leaves other files in feedback/ alone, apart from old sheets, which README.md defines.
 - An old sheet is a plain file, never a link or a folder, and its line endings don't matter. Its name is all that's above the first line that starts "Total: ". If that's several lines, as an underlined title of mine would be, a question's score has to follow the total too. Only `f` removes one.
 - Opening an exam deletes nothing, so sheets from before marks.json was restored stay until `f`. If `f` would change or remove a sheet or totals.csv that's there, even one that I edited, the overview warns until `f` succeeds. A missing file doesn't count, and nor does one of my own.
+- `f` fails and writes nothing beside a file that's named like an old sheet but can't be read, since it can't tell whose the file is. So an unreadable `2026-report.txt` of my own holds up the feedback until I move it.
 - If the feedback can't be read on opening, the exam still opens, and the screen says that it couldn't be checked.
 - If feedback/ can't be read, or is a link that leads out of the exam's folder, nothing is saved until that's mended, since outdated sheets couldn't be removed.
 - If a sheet can't be written or removed, the screen names the folder and not the file, which has a student's name.
