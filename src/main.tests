@@ -6,6 +6,11 @@ import server/scenarios {
   set_disk_fault, remove_file, wait, start_command, write_file,
 }
 
+// Only this file can name `main`, so the tests in tests/ reach it through here.
+pub fn on_machine(files: [(Str, [u8])], scene: fn()) {
+  scenarios.run(main, autostart: false, files: files, scene)
+}
+
 const load_command = "load exam answers.csv rubric.txt"
 
 fn with_files(scene: fn()) {
@@ -59,34 +64,6 @@ test "q quits, and Ctrl-C isn't a success" with scenarios {
   })
 }
 
-test "a mistake in a file is reported, and nothing is saved" with scenarios {
-  with_files(() => {
-    expect_refusal("load exam lost.csv rubric.txt", "lost.csv: no such file")
-    write_file("rubric.txt", "Q2 (1)")
-    expect_refusal(load_command, "answers.csv: no column is called Q2")
-    write_file("rubric.txt", "Q1")
-    expect_refusal(load_command, "rubric.txt: line 1: expected a question")
-    expect_refusal("mark exam", "can't open the exam")
-  })
-}
-
-test "a column that won't be marked is reported" with scenarios {
-  with_files(() => {
-    write_file("answers.csv", "student,Q1,Q2\nAnn,a,b\n")
-    result = run_command(load_command)
-    expect result.exit_code == 0 and result.stderr.contains("the column Q2 isn't in the rubric")
-  })
-}
-
-test "loading never replaces an exam" with scenarios {
-  with_files(() => {
-    expect run_command(load_command).exit_code == 0
-    before = read_file("exam/marks.json")
-    expect_refusal(load_command, "choose another folder")
-    expect read_file("exam/marks.json") == before
-  })
-}
-
 test "a file that breaks the exam's rules is refused" with scenarios {
   with_files(() => {
     expect run_command(load_command).exit_code == 0
@@ -95,14 +72,6 @@ test "a file that breaks the exam's rules is refused" with scenarios {
     (good, bad) = each((`"Bo"`, `"Bo","Cy"`), (`"carried":[]`, `"carried":[2]`), ("}]}", ""))
     write_file("exam/marks.json", saved.replace(good, bad))
     expect_refusal("mark exam", "marks.json is damaged")
-  })
-}
-
-test "a load happens completely or not at all" with scenarios {
-  with_files(() => {
-    simulate(() => _ = run_command(load_command))
-    if read_file("exam/marks.json") is none { expect run_command(load_command).exit_code == 0 }
-    press(resume(), "", "0 of 2 papers")
   })
 }
 
@@ -300,23 +269,6 @@ test "no total outlasts a release after marks.json is restored to before any pap
     release_and_restore()
     press(resume(), "f", "there's no feedback to write. Removed 3 old")
     expect released_totals().is_empty() and read_file("exam/feedback/totals.csv") is none
-  })
-}
-
-test "an exam isn't loaded beside the feedback of an earlier one" with scenarios {
-  with_files(() => {
-    quit(mark_and_release())
-    remove_file("exam/marks.json")
-
-    // The late student moves the others down a row, so new sheets wouldn't replace their old ones.
-    write_file("answers.csv", "student,Q1\nAbe,It floats.\nAnn,It floats.\nBo,It floats.\n")
-    expect_refusal(load_command, "exam/feedback holds an earlier exam's feedback")
-    expect read_file("exam/marks.json") is none
-    expect released_totals() == ["Total: 3/5", "Total: 5/5"]
-
-    for name in ["01-ann.txt", "02-bo.txt", "totals.csv"] { remove_file("exam/feedback/{name}") }
-    write_file("exam/feedback/mine.txt", "not the program's")
-    expect run_command(load_command).exit_code == 0
   })
 }
 
@@ -600,15 +552,6 @@ test "an update of an open, missing or damaged exam, or from a bad file, changes
     write_late(cy_row)
     write_file("exam/marks.json", "[]")
     expect_update_refusal(update_command, "marks.json is damaged")
-  })
-}
-
-test "an update reports a column that won't be marked, even if nothing differs" with scenarios {
-  with_files(() => {
-    expect run_command(load_command).exit_code == 0
-    write_file("late.csv", "student,Q1,Q2\n{each("Ann", "Cy")},It floats.,b\n")
-    result = run_command(update_command)
-    expect result.exit_code == 0 and result.stderr.contains("the column Q2 isn't in the rubric")
   })
 }
 
@@ -1059,46 +1002,6 @@ test "old sheets go even if other papers have taken their numbers, and her own f
 
 // Columns that won't be marked
 
-// Loads the file and updates from it. Each has to go ahead, and report just these lines.
-fn expect_column_reports(answers: Str, loaded: Str, reports: [Str]) {
-  write_file("answers.csv", answers)
-  stderr = reports.map(report => "rubric: {report}\n").join("")
-  expect run_command(load_command) == CommandResult { stdout: "{loaded}\n", stderr }
-  expect run_command("update exam answers.csv")
-    == CommandResult { stdout: "Nothing to update.\n", stderr }
-  expect run_command("update exam answers.csv --dry-run")
-    == CommandResult { stdout: "Nothing to update.\n{dry_run_line}\n", stderr }
-}
-
-test "a column with no heading is reported once, if it holds any text" with scenarios {
-  with_files(() => {
-    (answers, papers, column) = each(
-      (
-        "student,Q1,\nAnn,It is lighter,because it is less dense\nBo,,It is less dense\n",
-        "2 papers",
-        3,
-      ),
-      ("student,Q1,,\nAnn,a, ,x\n", "1 paper", 4),
-    )
-
-    report = "column {column} has no heading, so its text won't be marked"
-    expect_column_reports(answers, "Loaded {papers} with 1 question.", [report])
-  })
-}
-
-test "columns that won't be marked may share a heading, and one that will be can't" with scenarios {
-  with_files(() => {
-    write_file("rubric.txt", "Q1 (4) Why?\nQ2 (3) How fast?\n")
-    write_file("late.csv", "student,Q1,Q1,Q2\nAnn,a,b,c\n")
-    report = "the column Comments isn't in the rubric, so it won't be marked"
-    answers = "student,Q1,Comments,Q2,Comments\nAnn,a,,b,\n"
-    expect_column_reports(answers, "Loaded 1 paper with 2 questions.", [report, report])
-
-    expect_refusal("load other late.csv rubric.txt", "more than one column is called Q1")
-    expect_update_refusal(update_command, "more than one column is called Q1")
-  })
-}
-
 table Heading | text: Str {
   missing     | ""
   spaces      | "\u{a0} "
@@ -1109,74 +1012,3 @@ table Heading | text: Str {
 // A column that isn't in the rubric. `at` is how many columns are to its left when it's put in.
 data Extra { heading: Heading, at: u8, is_written: [Bool; 2] }
 type Extras = List<Extra> where it.size <= 4
-
-test "whatever other columns a file has, each with a heading or any text is reported" (
-  extras: Extras,
-) with scenarios {
-  set_time_limit(120s)
-  var columns: List<List<Text>> = [["student", "Ann", "Bo"], ["Q1", "a", ""]]
-  for extra in extras {
-    cells = extra.is_written.map(is_written => Text(if is_written { "x" } else { " " }))
-    columns.insert(extra.at % (columns.size + 1), [extra.heading.text, cells[0], cells[1]])
-  }
-
-  var reports = List<Text>()
-  for at, column in columns {
-    if column[0] is "Comments" | "Time" {
-      reports.push("the column {column[0]} isn't in the rubric, so it won't be marked")
-    } else if column.has("x") {
-      reports.push("column {at + 1} has no heading, so its text won't be marked")
-    }
-  }
-
-  rows = [0, 1, 2].map(row => columns.map(column => column[row]).join(","))
-  with_files(() => {
-    expect_column_reports(
-      rows.join("\n"),
-      "Loaded 2 papers with 1 question.",
-      reports.map(it => it[..]),
-    )
-  })
-}
-
-// Bars in the rubric
-
-test "a fault or a comment can hold a bar, on the screen and on the sheet" with scenarios {
-  with_files(() => {
-    rubric = """
-      Q1 (4) Why?
-      -2 Forgot that |x| has two cases | Both 3 and -3 work.
-      -1 Swapped P(A|B)
-      -1 No units |
-      -1 Sign | Use |x| | not x.
-      """
-    write_file("rubric.txt", rubric)
-    process = load_and_start()
-    shown = screen_after(process, "\r")
-    rows = shown.lines().filter_map(line => line.cut_text("[ ]  ").1)
-    expect rows[1..].map(row => Text(row.cut_text("0 so far").0.trim())) == [
-      "-2 Forgot that |x| has two cases  Both 3 and -3 work.",
-      "-1 Swapped P(A|B)",
-      "-1 No units",
-      "-1 Sign  Use |x| | not x.",
-    ]
-
-    press(process, "1234\r\rf", "Wrote 2 sheets")
-    expect read_file(ann_sheet) == """
-      Ann
-      Total: 0/4
-
-      Q1: 0/4
-      Why?
-        > It floats.
-        -2 Forgot that |x| has two cases
-           Both 3 and -3 work.
-        -1 Swapped P(A|B)
-        -1 No units
-        -1 Sign
-           Use |x| | not x.
-        A question never scores below zero.
-
-      """
-  })
-}
