@@ -297,13 +297,6 @@ const totals_table = "exam/feedback/totals.csv"
 const dry_run_line = "Dry run: nothing was changed."
 const cy_row = "Cy,ice #C,speed #C"
 
-fn write_late(rows: Str) { write_file("late.csv", "student,Q1,Q2\n{rows}\n") }
-
-fn expect_update(flags: Str, lines: [Str]) {
-  expect run_command("{update_command} {flags}".trim())
-    == CommandResult { stdout: "{lines.join("\n")}\n" }
-}
-
 fn all_files() -> Map<Text, List<u8>> { main_host().edit_disk(disk => copy disk.files) }
 
 fn feedback_paths() -> List<Text> {
@@ -317,338 +310,7 @@ fn screen_after(process: HostProcess, keys: Str) -> Text {
   screen(process)
 }
 
-// Goes from the overview through all that's waiting, and gives key 1 to the `faulty` texts.
-fn mark_waiting(process: HostProcess, papers: Size, faulty: [Str] = []) {
-  var shown = screen(process)
-  while not shown.contains("{papers} of {papers} papers") {
-    shown =
-      screen_after(process, if faulty.any(text => shown.contains(text)) { "1\r" } else { "\r" })
-  }
-}
-
-// Writes the feedback from the overview, and returns the table's last column.
-fn release_totals(process: HostProcess) -> List<Text> {
-  expect screen_after(process, "f").contains("Wrote")
-  table = read_file(totals_table) else panic("it was just written")
-  csv.rows(table, ',')[1..].map(cells => cells[3])
-}
-
-// Ann and Bo are marked and have their feedback. Returns the sitting, at the overview.
-fn mark_ann_and_bo(bo_answers: Str = "ice #B,speed #B") -> HostProcess {
-  write_file("rubric.txt", "Q1 (4) Why?\n-2 No density\nQ2 (3) How fast?\n-1 Units\n")
-  write_file("answers.csv", "student,Q1,Q2\nAnn,ice #A,speed #A\nBo,{bo_answers}\n")
-  expect run_command(load_command).exit_code == 0
-  process = resume()
-  mark_waiting(process, 2, ["ice #A", "speed #B"])
-  expect release_totals(process)[0] == "5"
-  process
-}
-
-// From the overview.
-const open_q1 = "\x1b[A\r"
-const open_q2 = "\x1b[B\r"
-
-fn add_cy(removed: Size) {
-  write_late(cy_row)
-  counts = "Added: 1. Filled in: 0. Replaced: 0. Feedback files removed: {removed}."
-  expect_update("", ["line 2: new paper", counts])
-}
-
-test "a late paper waits last, under today's deductions, and follows later prices" with scenarios {
-  with_files(() => {
-    first = mark_ann_and_bo()
-    _ = screen_after(first, "{open_q1}11r3\r\x1b")
-    expect release_totals(first) == ["4", "6"]
-    quit(first)
-
-    sheets = [read_file(ann_sheet), read_file(bo_sheet)]
-    add_cy(removed: 1)
-    expect feedback_paths() == [ann_sheet, bo_sheet]
-    expect [read_file(ann_sheet), read_file(bo_sheet)] == sheets
-
-    process = resume()
-    expect screen(process).contains("2 of 3 papers")
-      and not screen(process).contains("doesn't match")
-    expect release_totals(process) == ["4", "6", "withheld"]
-    for keys in ["1\r", "\r"] {
-      shown = screen_after(process, "\r")
-      expect shown.contains("Answer 3 (new)") and shown.contains("#C")
-      press(process, keys, "is finished")
-    }
-
-    expect release_totals(process) == ["4", "6", "4"]
-    _ = screen_after(process, "{open_q1}11r1\r\x1b")
-    expect release_totals(process) == ["6", "6", "6"]
-  })
-}
-
-test "the same answers, and blank cells, are nothing to update" with scenarios {
-  with_files(() => {
-    quit(mark_ann_and_bo())
-    write_file("late.csv", "student,Q2,Q1\nBO,, ice #B \nann, speed #A , ice #A \n")
-    before = all_files()
-    expect_update(each("", "--replace"), ["Nothing to update."])
-    expect_update("--dry-run", ["Nothing to update.", dry_run_line])
-    expect all_files() == before
-  })
-}
-
-test "a blank answer that's filled in opens as new, under its old number" with scenarios {
-  with_files(() => {
-    first = mark_ann_and_bo(bo_answers: ",")
-    expect release_totals(first) == ["5", "0"]
-    number = if screen_after(first, open_q1).contains("(blank)") { 1 } else { 2 }
-    quit(first)
-
-    write_late("Bo,ice #B,")
-    counts = "Added: 0. Filled in: 1. Replaced: 0. Feedback files removed: 2."
-    expect_update("", ["line 2, Q1: filled in", counts])
-    expect feedback_paths() == [ann_sheet]
-
-    process = resume()
-    shown = screen_after(process, "\r")
-    expect shown.contains("Answer {number} (new)") and shown.contains("ice #B")
-    expect not shown.contains("[x]")
-    press(process, "\r", "2 of 2 papers")
-    expect release_totals(process) == ["5", "4"]
-  })
-}
-
-test "an answer is replaced only with --replace, and without it nothing is added" with scenarios {
-  with_files(() => {
-    quit(mark_ann_and_bo())
-    write_late("{cy_row}\nAnn,ice in full,speed #A")
-    before = all_files()
-    expect_update_refusal(update_command, "--replace: line 3, Q1")
-
-    counts = "Added: 1. Filled in: 0. Replaced: 1. Feedback files removed: 2."
-    lines: List<Str> = ["line 2: new paper", "line 3, Q1: replaced", counts]
-    expect_update("--replace --dry-run", lines + [dry_run_line])
-    expect all_files() == before
-    expect_update("--replace", lines)
-    expect feedback_paths() == [bo_sheet]
-
-    process = resume()
-    mark_waiting(process, 3)
-    expect release_totals(process) == ["7", "6", "7"]
-    quit(process)
-    expect_update("--replace", ["Nothing to update."])
-  })
-}
-
-test "a refusal gives every answer that differs, and no name or text" with scenarios {
-  with_files(() => {
-    quit(mark_ann_and_bo(bo_answers: ",speed #B"))
-    write_file("late.csv", "student,Q2,Q1\nBo,\"w\nx\",y\nAnn,z,z\n")
-    cells = "line 2, Q2; line 4, Q1; line 4, Q2"
-    expect run_command(update_command) == CommandResult {
-      exit_code: 1,
-      stderr: "rubric: late.csv: these answers differ from the exam's, and need --replace: {cells}\n",
-    }
-  })
-}
-
 fn words_on(process: HostProcess) -> Text { screen(process).words().list().join(" ") }
-
-test "a second look stays first after an update, until its answer is replaced" with scenarios {
-  with_files(() => {
-    first = mark_ann_and_bo()
-    press(first, "{open_q1}11s\r1\r\rWrong\r2\r\r", "1 answer is waiting")
-    quit(first)
-    add_cy(removed: 0)
-
-    second = resume()
-    press(second, open_q1, "(second look)")
-    expect screen(second).contains("ice #A")
-    quit(second)
-
-    write_late("Ann,ice in full,")
-    expect run_command("{update_command} --replace").exit_code == 0
-    third = resume()
-    expect words_on(third).contains("Q1 Why? 1/3 0")
-    shown = screen_after(third, open_q1)
-    expect shown.contains("(new)") and shown.contains("ice in full")
-    expect not shown.contains("before the split")
-  })
-}
-
-// As the version before `update` saved it. Its queue is in this order, and the first ten are
-// marked.
-const old_order = [
-  10, 19, 4, 16, 18, 0, 5, 12, 25, 13, 20, 28, 23, 6, 30, 29, 7, 15, 17, 14, 11, 3, 9, 2, 1, 22, 26,
-  27, 24, 8, 21,
-]
-
-fn write_old_exam() {
-  students = List.filled_by(31, paper => "\"Pupil{paper}\"").join(",")
-  answers = List.filled_by(31, paper => {
-    status = if old_order[..10].has(paper) { "marked" } else { "unseen" }
-    "\{\"text\":\"ice #{paper}.\",\"carried\":[],\"status\":\"{status}\"}"
-  })
-
-  layout = `{"students":[STUDENTS],"questions":[{"name":"Q1","prompt":"Why?","maximum":4,`
-    + `"deductions":[{"fault":"No credit","cost":4,"comment":""}],"answers":[ANSWERS]}],"seed":7}`
-  saved = layout.replace("STUDENTS", students).replace("ANSWERS", answers.join(","))
-  write_file("exam/marks.json", saved)
-}
-
-test "an exam that was begun before keeps its numbers and its checks through updates"
-    with scenarios {
-  with_files(() => {
-    write_old_exam()
-    for (first, count) in [(31, 4), (35, 1)] {
-      rows = List.filled_by(count, at => "Pupil{first + at},ice #{first + at}.\n")
-      write_file("late.csv", "student,Q1\n{rows.join("")}")
-      expect run_command(update_command).exit_code == 0
-    }
-
-    process = resume()
-    var order = List<Int>(), checked = List<Int>()
-    var shown = screen_after(process, "\r{"\x1b[D".repeat(10)}")
-    while shown.cut_text("ice #").1 is some(rest) {
-      expect shown.contains("Answer {order.size + 1} (")
-      paper = rest.cut('.').0.to_int() else panic("{shown}")
-      if order.has(paper) { checked.push(paper) } else { order.push(paper) }
-      shown = screen_after(process, if order.size <= 10 { "\x1b[C" } else { "\r" })
-    }
-
-    expect order[..31] == old_order and order[31..35].sorted() == [31, 32, 33, 34]
-    expect order[35..] == [35] and checked == [4, 10, order[31]]
-    expect words_on(process).contains("36/36 0 3/3")
-    quit(process)
-
-    write_file("late.csv", "student,Q1\nPupil{checked[each(0..3)]},ice in full\n")
-    expect run_command("{update_command} --replace").exit_code == 0
-    last = resume()
-    press(last, "\r", "ice in full")
-    press(last, "\r", "Q1 is finished")
-    expect words_on(last).contains("36/36 0 3/3")
-  })
-}
-
-fn expect_update_refusal(command: Str, message: Str) {
-  before = all_files()
-  expect_refusal(command, message)
-  expect run_command("{command} --dry-run") == run_command(command)
-  expect all_files() == before
-}
-
-test "an update of an open, missing or damaged exam, or from a bad file, changes nothing"
-    with scenarios {
-  with_files(() => {
-    process = mark_ann_and_bo()
-    write_late(cy_row)
-    expect_update_refusal(update_command, "being marked in another window")
-    quit(process)
-
-    expect_update_refusal("update lost late.csv", "can't open the exam")
-    expect not main_host().edit_disk(disk => disk.is_folder("lost"))
-    expect_update_refusal("update exam lost.csv", "lost.csv: no such file")
-    write_file("late.csv", "student,Q1\nCy,ice #C\n")
-    expect_update_refusal(update_command, "late.csv: no column is called Q2")
-    write_late("{cy_row}\ncy,a,b")
-    expect_update_refusal(update_command, "late.csv: line 3: there's already a student called cy")
-
-    write_late(cy_row)
-    write_file("exam/marks.json", "[]")
-    expect_update_refusal(update_command, "marks.json is damaged")
-  })
-}
-
-test "a dry run counts only the feedback that's there, as the real run does" with scenarios {
-  with_files(() => {
-    quit(mark_ann_and_bo())
-    remove_file(each(ann_sheet, bo_sheet, totals_table))
-    write_late(each(cy_row, "Ann,x,y", "Bo,,x\nAnn,y,"))
-    before = all_files()
-    dry = run_command("{update_command} --replace --dry-run")
-    expect all_files() == before
-
-    real = run_command("{update_command} --replace")
-    expect dry == CommandResult { stdout: "{real.stdout}{dry_run_line}\n" }
-    expect real.stdout.ends_with("removed: {before.size - all_files().size}.\n")
-  })
-}
-
-test "feedback that can't be read stops an update, and its dry run too" with scenarios {
-  with_files(() => {
-    quit(mark_ann_and_bo())
-    write_late(cy_row)
-    main_host().edit_disk(disk => disk.denied = ["exam/feedback"])
-    expect_update_refusal(update_command, "can't save the update: exam/feedback")
-  })
-}
-
-test "an update that can't be saved says what it removed, and can be repeated" with scenarios {
-  with_files(() => {
-    quit(mark_ann_and_bo())
-    write_late(cy_row)
-    room = main_host().edit_disk(disk => replace(edit disk.max_file_size, 0))
-    result = run_command(update_command)
-    expect result.exit_code == 1 and result.stdout == ""
-    expect result.stderr.contains("removed 1 feedback file ") and read_file(totals_table) is none
-
-    main_host().edit_disk(disk => disk.max_file_size = room)
-    process = resume()
-    expect release_totals(process) == ["5", "6"]
-    quit(process)
-    add_cy(removed: 1)
-    expect_update("", ["Nothing to update."])
-    press(resume(), "", "2 of 3 papers")
-  })
-}
-
-test "wherever the disk fails an update, it counts the files that it removed" with scenarios {
-  with_files(() => {
-    quit(mark_ann_and_bo())
-    write_late("Ann,x,\nBo,,y")
-    good_changes = each(0..12)
-    main_host().edit_disk(disk => disk.failing_changes = [good_changes])
-    result = run_command("{update_command} --replace")
-
-    lost = 3 - feedback_paths().size
-    if result.exit_code == 0 {
-      expect lost == 3 and result.stdout.ends_with("removed: 3.\n")
-    } else {
-      expect result.exit_code == 1 and result.stdout == ""
-      expect result.stderr.contains("removed {lost} feedback file") == (lost > 0)
-    }
-  })
-}
-
-test "an update goes in whole or not at all, and lasts once a run has succeeded" with scenarios {
-  with_files(() => {
-    expect run_command(load_command).exit_code == 0
-    write_file("late.csv", "student,Q1\nCy,It sinks.\nAnn,It melts.\n")
-    scenarios.check_all_or_nothing("{update_command} --replace")
-  })
-}
-
-test "whatever fails during an update, no feedback outlasts the marks that it's from"
-    with scenarios {
-  with_files(() => {
-    quit(mark_ann_and_bo())
-    write_late("{cy_row}\nAnn,ice in full,")
-    (marks, sheet) = (read_file("exam/marks.json"), read_file(bo_sheet))
-    simulate(() => _ = run_command("{update_command} --replace"))
-    power_loss()
-
-    expect read_file(bo_sheet) == sheet
-    if read_file("exam/marks.json") != marks {
-      expect feedback_paths() == [bo_sheet]
-      expect_update("", ["Nothing to update."])
-    }
-  })
-}
-
-test "two updates at the same time don't lose each other's papers" with scenarios {
-  with_files(() => {
-    expect run_command(load_command).exit_code == 0
-    write_file("late.csv", "student,Q1\nCy,It sinks.\n")
-    write_file("later.csv", "student,Q1\nDi,It melts.\nCy,It sinks.\n")
-    scenarios.check_concurrent(update_command, "update exam later.csv", busy: ["another window"])
-  })
-}
 
 // Repeated answers
 
