@@ -13,6 +13,9 @@ import ./update
 
 with Fs, Disk, FileInfo, FileControl = FakeDisk.new()
 
+// Only this file can see into a Sitting, so the tests in tests/ look through here.
+pub fn app_of(sitting: Sitting) -> read App { sitting.app }
+
 const rubric = """
   Q1 (5) Why does ice float?
   -1 Vague | Be exact.

@@ -35,13 +35,6 @@ fn Desk.draw(edit self, keys: Str) -> tui.Frame {
   @session.render((edit provider) => with ui.View = edit provider { show(edit @app) })
 }
 
-test "the overview lists the questions and how far they've got" {
-  var desk = Desk.new(2)
-  screen = desk.press("")
-  expect screen.contains("0 of 2 papers are fully marked.")
-  expect screen.lines().any(line => line.contains("Q2  How fast?") and line.contains("0/2"))
-}
-
 const escape = "\x1b"
 const left = "\x1b[D"
 const right = "\x1b[C"
@@ -54,62 +47,11 @@ fn Desk.scores(self, number: Size) -> List<Int?> {
   Queue.new(part, @app.exam.seed, number).order.map(paper => part.score(paper))
 }
 
-test "single keys tick deductions, and Enter confirms them" {
-  var desk = Desk.new(2)
-  screen = desk.press("\r12")
-  expect screen.contains("Score 2/5") and screen.contains("2 [x]  -2 No density  Mention density.")
-  expect desk.scores(0) == [none, none]
-  expect desk.press("1\r").contains("Answer 2 (new)") and desk.scores(0) == [3, none]
-  expect desk.press("9").contains("Score 5/5")
-}
-
-test "the class is taken through one question, and then the next" {
-  var desk = Desk.new(2)
-  expect desk.press("\r1\r\r").contains("Q1 is finished.")
-  expect desk.press("\r").contains("How fast?")
-  expect desk.press("0\r1\r").contains("2 of 2 papers are fully marked.")
-  expect desk.scores(0) == [4, 5] and desk.scores(1) == [0, 2]
-}
-
-test "ticks aren't lost by leaving an answer" {
-  var desk = Desk.new(2)
-  expect desk.press("\r1{each(right, "q", backspace)}").contains("Press Enter to keep")
-  expect not desk.app.is_quit_wanted and not desk.session.has_quit()
-  screen = desk.press(escape)
-  expect screen.contains("Answer 1 (new)") and screen.contains("Score 5/5")
-  expect desk.press(escape).contains("fully marked")
-}
-
-test "an earlier answer can be marked again" {
-  var desk = Desk.new(2)
-  screen = desk.press("\r1\r{each(left, backspace)}")
-  expect screen.contains("Answer 1 (marked)") and screen.contains("Score 4/5")
-  expect desk.press("2\r").contains("Answer 2 (new)") and desk.scores(0) == [2, none]
-}
-
-test "Backspace returns to a question that was just finished" {
-  var desk = Desk.new(1)
-  expect desk.press("\r1\r\r{backspace}").contains("Score 4/5")
-}
-
 test "a blank answer starts with no credit" {
   var desk = Desk.with_answers("student,Q1,Q2\nAnn, ,x")
   expect desk.press("\r").contains("(blank)")
   _ = desk.press("\r")
   expect desk.scores(0) == [0]
-}
-
-test "a long answer scrolls, and the next one starts at its top" {
-  long = "\"top{"\nmore".repeat(20)}\nbottom\""
-  var desk = Desk.with_answers("student,Q1,Q2\nAnn,{long},x\nBo,{long},x")
-  expect not desk.press("\r").contains("bottom")
-  expect desk.press("\x1b[6~\x1b[6~").contains("bottom")
-  expect desk.press("\r").contains("top")
-}
-
-test "the arrows and Space tick a deduction too" {
-  var desk = Desk.new(1)
-  expect desk.press("\r{down}{down} ").contains("Score 3/5")
 }
 
 // In a class of three, the first answer returns as a check before the third.
@@ -161,42 +103,6 @@ test "Backspace after a check returns to the answer that was checked" {
 
 // Splits the selected deduction into Hazy, which costs 1, and Wrong, which costs 4.
 const split_keys = "s\x15Hazy\r1\r\rWrong\r4\rStart again.\r"
-
-test "repricing regrades earlier answers, and the one on the screen" {
-  var desk = Desk.new(2)
-  expect desk.press("\r1\r1r").contains("It costs 1. This regrades 1 answer.")
-  screen = desk.press("3\r")
-  expect screen.contains("Regraded 1 answer.") and screen.contains("Score 2/5")
-  expect desk.scores(0) == [2, none]
-}
-
-test "a form refuses a mistake, and Esc leaves the rubric alone" {
-  var desk = Desk.new(2)
-  (keys, problem) = each(
-    ("r\r", "whole number"),
-    ("r-1\r", "whole number"),
-    ("r1.5\r", "whole number"),
-    ("n\r1\r\r", "Name the fault."),
-    ("s\r1\r\rvague\r1\r\r", "its own fault"),
-    ("00sno credit\r1\r\r", "its own fault"),
-  )
-  expect desk.press("\r1{keys}").contains(problem)
-  expect desk.press(escape).contains("Score 4/5") and desk.app.revision == 0
-}
-
-test "a split brings back the answers that carried the deduction, before any new one" {
-  var desk = Desk.new(12)
-  _ = desk.press("\r12\r2\r1\r1")
-  screen = desk.press(split_keys)
-  expect screen.contains("2 answers are waiting") and screen.contains("Answer 4 (new)")
-  expect screen.contains("Score 5/5") and screen.contains("3 [ ]  -4 Wrong  Start again.")
-  expect desk.scores(0)[..4] == [none, 3, none, none]
-
-  first = desk.press("3\r")
-  expect first.contains("Answer 1 (second look)") and first.contains("This carried “Vague”")
-  expect desk.press("1\r").contains("Answer 3 (second look)")
-  expect desk.press("3\r").contains("Answer 5 (new)") and desk.scores(0)[..4] == [2, 3, 1, 1]
-}
 
 test "splitting no credit doesn't give full marks to the blank answer on the screen" {
   var desk = Desk.with_answers("student,Q1,Q2\nAnn,,x\nBo,,x")
@@ -310,34 +216,6 @@ test "in any class, a check is drawn just as a new answer with its text would be
 test "all three checks in a class of ninety are drawn as new answers" {
   set_time_limit(120s)
   expect_checks_to_look_new(90, 7, Probe.all)
-}
-
-test "new deductions get capital letters after 9, and the arrows reach those after Z" {
-  var desk = Desk.new(1)
-  _ = desk.press("\r")
-  for id in 3..=36 { _ = desk.press("nFault {id}\r1\r\r") }
-  expect desk.press(" AZ").contains("Score 2/5") and desk.app.ticked == Set.of([10, 35, 36])
-}
-
-test "a long rubric leaves room for the answer on a short screen" {
-  var desk = Desk.new(1)
-  _ = desk.press("\r{"nMore\r1\r\r".repeat(12)}")
-  desk.session.resize((80, 16))
-  expect desk.press("").contains("ice #0.")
-}
-
-type Small = Int where 0 <= it <= 4
-
-test "no keys on a screen of any size cause a panic" (keys: List<u8>, columns: u8, rows: Small) {
-  set_time_limit(120s)
-  var desk = Desk.new(3)
-  _ = desk.press("")
-  desk.session.resize((columns, 6 * rows))
-  for key in keys {
-    events = desk.session.active_events()
-    desk.session.send_event(events[key % events.size])
-    _ = desk.press("")
-  }
 }
 
 type LargeClassSize = Int where 3 <= it <= 70

@@ -1,0 +1,81 @@
+// Runs a sitting with a Session in place of a terminal, on a fake disk of its own. That's much
+// quicker than the whole program, so use it for whatever happens inside a sitting.
+import system { FakeDisk }
+import extra/term_ui as ui
+import extra/tui
+import /src/app { App }
+import /src/exam { Exam }
+import /src/folder
+import /src/queue { Queue }
+import /src/sitting { Sitting, app_of }
+import ./actions { Action, keys_of }
+
+pub const exam_folder: Path = "exam"
+
+pub type Desk {
+  pub disk: FakeDisk,
+  sitting: Sitting,
+  session: ui.Session,
+  screen_size: (Size, Size),
+  pub readonly has_quit: Bool = false,
+}
+
+// Saves the exam on a new disk, and opens it at the overview.
+pub fn Desk.load(exam: Exam, rows: Size = 24) -> Desk {
+  var disk = FakeDisk.new()
+  sitting = with Fs, Disk, FileInfo, FileControl = edit disk {
+    folder.create(exam_folder, exam)
+    Sitting.new(folder.open(exam_folder), exam_folder)
+  }
+
+  Desk { disk, sitting, session: ui.Session.new((80, rows)), screen_size: (80, rows) }
+}
+
+// The keyboard and the screen
+
+// Returns the text on the screen.
+pub fn Desk.press(edit self, actions: [Action]) -> Text { @frame_after(actions).text() }
+
+pub fn Desk.screen(edit self) -> Text { @press([]) }
+
+// A frame has the styles too.
+pub fn Desk.frame_after(edit self, actions: [Action]) -> tui.Frame {
+  @session.send_keys(keys_of(actions), uses_alt: false)
+  frame = with Fs, Disk, FileInfo, FileControl = edit @disk {
+    @session.render((edit provider) => with ui.View = edit provider { @sitting.show(exam_folder) })
+  }
+
+  if not @session.has_quit() { return frame }
+
+  // A Session drops every key after a quit, which would leave the rest of a drawn test untried.
+  @has_quit = true
+  @session = ui.Session.new(@screen_size)
+  @frame_after([])
+}
+
+// The key is drawn from all that the screen listens for, so one that's added later is tried too.
+pub fn Desk.frame_after_any_key(edit self, choice: u8) -> tui.Frame {
+  events = @session.active_events()
+  @session.send_event(events[choice % events.size])
+  @frame_after([])
+}
+
+pub fn Desk.resize(edit self, columns: Size, rows: Size) {
+  @screen_size = (columns, rows)
+  @session.resize(@screen_size)
+}
+
+// The marks
+
+pub fn Desk.app(self) -> read App { app_of(@sitting) }
+
+// The papers of one question, in the order in which they come up.
+pub fn Desk.order(self, number: Size) -> List<Size> {
+  exam = @app().exam
+  Queue.new(exam.questions[number], exam.seed, number, exam.late_starts).order
+}
+
+// The scores of one question, in that order.
+pub fn Desk.scores(self, number: Size) -> List<Int?> {
+  @order(number).map(paper => @app().exam.questions[number].score(paper))
+}

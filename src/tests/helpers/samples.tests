@@ -1,0 +1,32 @@
+// Exams for a Desk. Their students are called Pupil0, Pupil1 and so on.
+import /src/answers_file
+import /src/exam { Exam }
+import /src/rubric_file
+
+pub const ice_rubric = """
+  Q1 (5) Why does ice float?
+  -1 Vague | Be exact.
+  -2 No density | Mention density.
+  Q2 (3) How fast?
+  -1 Units
+  """
+
+// Takes the text of the two files.
+pub fn exam_from(rubric: Str, answers: Str, seed: u32 = 7) -> Exam {
+  {
+    answers_file.parse(answers, rubric_file.parse(rubric), seed).exam
+  } catch e {
+    panic("{e.message}")
+  }
+}
+
+// The two questions of `ice_rubric`, with these answers to the first.
+pub fn ice_exam(texts: [Text], seed: u32 = 7) -> Exam {
+  rows = List.filled_by(texts.size, paper => "Pupil{paper},\"{texts[paper]}\",speed #{paper}.\n")
+  exam_from(ice_rubric, "student,Q1,Q2\n{rows.join("")}", seed)
+}
+
+// The two questions of `ice_rubric`, with answers that all differ.
+pub fn class_of(size: Size, seed: u32 = 7) -> Exam {
+  ice_exam(List.filled_by(size, paper => "ice #{paper}."), seed)
+}
