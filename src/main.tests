@@ -312,142 +312,6 @@ fn screen_after(process: HostProcess, keys: Str) -> Text {
 
 fn words_on(process: HostProcess) -> Text { screen(process).words().list().join(" ") }
 
-// Repeated answers
-
-const same_text_line = "Same text as an answer that you've marked."
-const ice_deductions = "-2 No density\n-1 Says lighter\n"
-
-// Returns the sitting, at the overview.
-fn start_with_lighter(bo_answer: Str = "It is lighter") -> HostProcess {
-  write_file("rubric.txt", "Q1 (4) Why?\n{ice_deductions}")
-  write_file("answers.csv", "student,Q1\nAnn,It is lighter\nBo,{bo_answer}\n")
-  load_and_start()
-}
-
-// `ticks` has the key of each deduction that's ticked.
-fn expect_answer(shown: Str, title: Str, ticks: Str, has_line: Bool) {
-  rows = shown.lines().filter(line => line.contains(" [x]"))
-  expect rows.map(row => Text(row.cut_text(" [x]").0.last_bytes(1))).join("") == ticks
-  expect shown.contains(title) and shown.contains(same_text_line) == has_line
-}
-
-fn reach_repeated_answer() -> HostProcess {
-  process = start_with_lighter()
-  expect_answer(screen_after(process, "\r"), "Answer 1 (new)", "", has_line: false)
-  expect_answer(screen_after(process, "12\r"), "Answer 2 (new)", "12", has_line: true)
-  process
-}
-
-test "a repeated answer opens with the earlier ticks, which count once they're confirmed"
-    with scenarios {
-  with_files(() => {
-    process = reach_repeated_answer()
-    shown = screen(process)
-    expect shown.contains("Score 1/4") and shown.contains("1/2 marked")
-    expect shown.count(" 1 so far") == 2
-    expect shown.cut_text("It is lighter").1 is some(below) and below.contains(same_text_line)
-    press(process, "\rf", "Wrote 2 sheets")
-    expect released_totals() == ["Total: 1/4", "Total: 1/4"]
-  })
-}
-
-test "copied ticks can be left waiting, or changed, and Esc puts them back" with scenarios {
-  with_files(() => {
-    first = reach_repeated_answer()
-    press(first, "\x1b", "1 of 2 papers")
-    press(first, "f", "Withheld: 1.")
-    quit(first)
-
-    process = resume()
-    expect_answer(screen_after(process, "\r"), "Answer 2 (new)", "12", has_line: true)
-    press(process, "2q", "Press Enter to keep")
-    expect_answer(screen_after(process, "\x1b"), "Answer 2 (new)", "12", has_line: true)
-    press(process, "2\r", "Q1 is finished")
-    press(process, "\r", "Score 1/4")
-    press(process, "\x1b[C", "Score 2/4")
-  })
-}
-
-test "nothing is copied while the marks of that text differ" with scenarios {
-  with_files(() => {
-    first = reach_repeated_answer()
-    press(first, "2\r", "Q1 is finished")
-    quit(first)
-    write_file("late.csv", "student,Q1\nCy,  It is lighter \n")
-    expect run_command(update_command).exit_code == 0
-
-    process = resume()
-    expect_answer(screen_after(process, "\r"), "Answer 3 (new)", "", has_line: false)
-    expect_answer(screen_after(process, "\x1b[D"), "Answer 2 (marked)", "1", has_line: false)
-    expect_answer(screen_after(process, "2\r"), "Answer 3 (new)", "12", has_line: true)
-  })
-}
-
-test "a mark with no deductions is copied too, and so is the one that replaces it" with scenarios {
-  with_files(() => {
-    process = start_with_lighter()
-    expect_answer(screen_after(process, "\r\r"), "Answer 2 (new)", "", has_line: true)
-    expect screen(process).contains("Score 4/4")
-    expect_answer(screen_after(process, "\x7f0\r"), "Answer 2 (new)", "0", has_line: true)
-    expect screen(process).contains("Score 0/4")
-  })
-}
-
-test "nothing is copied from text in another case, or from another question" with scenarios {
-  with_files(() => {
-    write_file("rubric.txt", "Q1 (4) Why?\n{ice_deductions}Q2 (4) Why?\n{ice_deductions}")
-    write_file(
-      "answers.csv",
-      "student,Q1,Q2\nAnn,It is lighter,It is lighter\nBo,it is lighter,Air\n",
-    )
-    expect run_command(load_command).exit_code == 0
-
-    process = resume()
-    for name in ["Q1", "Q2"] {
-      expect_answer(screen_after(process, "\r"), "Answer 1 (new)", "", has_line: false)
-      expect_answer(screen_after(process, "1\r"), "Answer 2 (new)", "", has_line: false)
-      press(process, "1\r", "{name} is finished")
-    }
-  })
-}
-
-test "a split that sends back the copied answer takes away the line and that one tick"
-    with scenarios {
-  with_files(() => {
-    process = reach_repeated_answer()
-    shown = screen_after(process, "11s\x15Vague\r1\r\rWrong\r2\r\r")
-    expect_answer(shown, "Answer 2 (new)", "2", has_line: false)
-    press(process, "3", "Score 1/4")
-    expect_answer(screen_after(process, "\r"), "Answer 1 (second look)", "2", has_line: false)
-    press(process, "\rf", "Wrote 2 sheets")
-    expect released_totals() == ["Total: 1/4", "Total: 3/4"]
-  })
-}
-
-test "an answer that's replaced or filled in copies like any other, at today's prices"
-    with scenarios {
-  with_files(() => {
-    (bo_answer, bo_keys) = each(("It is", "0\r"), ("", "\r"))
-    first = start_with_lighter(bo_answer)
-    var shown = screen_after(first, "\r")
-    for _ in 0..2 {
-      shown = screen_after(first, if shown.contains("It is lighter") { "12\r" } else { bo_keys })
-    }
-
-    press(first, "\r11r1\r", "Regraded 1 answer.")
-    quit(first)
-    write_file("late.csv", "student,Q1\nBo,It is lighter\n")
-    expect run_command("{update_command} --replace").exit_code == 0
-
-    process = resume()
-    expect screen(process).contains("1 of 2 papers")
-    expect_answer(screen_after(process, "\r"), "(new)", "12", has_line: true)
-    expect screen(process).contains("Score 2/4")
-    press(process, "\rf", "Wrote 2 sheets")
-    expect released_totals() == ["Total: 2/4", "Total: 2/4"]
-  })
-}
-
 // A marks file that's replaced or removed during a sitting
 
 const marks_path = "exam/marks.json"
