@@ -792,91 +792,6 @@ fn written_sheets() -> List<Text> {
   written_feedback().filter_map((name, text) => if name == "totals.csv" { none } else { text })
 }
 
-test "splitting no credit asks only for the other half, and leaves blank answers with nothing" {
-  var desk = Desk.with_answers(["", ""])
-  expect desk.read("\r\rs").count("Fault") == 1
-  screen = desk.read("Off topic\r2\r\r")
-  for row in ["0 [x]  -4 No credit", "1 [ ]  -2 No density", "2 [ ]  -2 Off topic"] {
-    expect screen.contains(row)
-  }
-
-  expect desk.read("\r").contains("(second look)")
-  expect desk.read("\rf").contains("Wrote 2 sheets") and saved_scores() == [0, 0]
-  expect written_sheets().count(sheet => sheet.contains("0/4") and sheet.contains("No credit")) == 2
-}
-
-test "a written answer that's sent back by a split of no credit opens with nothing ticked" {
-  var desk = Desk.with_answers(["one", "two"])
-  expect desk.read("\r0\r1\r\r00sOff topic\r3\r\r").contains("1 answer is waiting")
-  screen = desk.read("")
-  expect screen.contains("Answer 1 (second look)") and not screen.contains("[x]")
-  expect desk.read("2\r").contains("Q1 is finished") and saved_scores() == [1, 2]
-}
-
-test "a blank answer that's sent back by any split opens with no credit, which can be unticked" {
-  var desk = Desk.with_answers([""])
-  _ = desk.press("\r01\r")
-  expect saved_scores() == [2]
-  screen = desk.read("\r11s\x15Vague\r1\r\rWrong\r2\r\r")
-  expect screen.contains("(second look)") and screen.contains("0 [x]") and screen.count("[x]") == 1
-
-  (keys, score) = each(("\r", 0), ("0\r", 4))
-  _ = desk.press(keys)
-  expect saved_scores() == [score]
-}
-
-test "no credit can't be repriced" {
-  var desk = Desk.with_answers(["", ""])
-  screen = desk.read("\r\rr")
-  expect screen.contains("can't be repriced") and not screen.contains("New cost")
-  expect saved_scores() == [0]
-}
-
-// Confirms whatever comes up until the question is finished.
-fn expect_enter_to_give_blanks_nothing(edit desk: Desk) {
-  before = copy desk.sitting.app.question().answers
-  while desk.sitting.app.question().waiting_count() > 0 {
-    if desk.read("\r").contains("Consistency check") { _ = desk.press("k") }
-  }
-
-  after = folder.open(exam_folder).exam.questions[0]
-  for paper, answer in before {
-    if answer.text.is_empty() and not answer.is_marked() { expect after.score(paper) == 0 }
-  }
-}
-
-// Each mark is a deduction to tick in place of no credit.
-type Marks = List<Small> where it.size <= 3
-type RubricChanges = List<(Small, Small, Bool)> where it.size <= 4
-
-test "however the rubric was changed, Enter alone gives a waiting blank answer no points" (
-  marks: Marks,
-  steps_back: Small,
-  changes: RubricChanges,
-) {
-  set_time_limit(120s)
-  var desk = Desk.with_answers(["", "", "", ""])
-  _ = desk.press("\r")
-  for id in marks {
-    unticking = desk.sitting.app.ticked.keys().map(ticked => "{ticked}").join("")
-    _ = desk.press("{unticking}{id}\r")
-  }
-
-  _ = desk.press(Move.left.key.repeat(steps_back))
-
-  for (id, cost, is_split) in changes {
-    _ = desk.press("{id}{id}{if is_split { "s" } else { "r" }}")
-
-    // This fills in whichever fields the form has.
-    for at in 0..desk.read("").count("Fault") { _ = desk.press("\x15Half {at}\r{cost}\r\r") }
-
-    if desk.read("").contains("New cost") { _ = desk.press("{cost}\r") }
-    expect desk.sitting.app.form is none
-  }
-
-  expect_enter_to_give_blanks_nothing(edit desk)
-}
-
 // An earlier version could save any fault and cost under key 0.
 fn Desk.with_old_key_0(texts: [Text], first: Deduction, marks: [Set<Size>]) -> Desk {
   deductions = [
@@ -887,39 +802,6 @@ fn Desk.with_old_key_0(texts: [Text], first: Deduction, marks: [Set<Size>]) -> D
   var part = Question.new("Q1", "Why?", 4, deductions, texts)
   for paper, carried in marks { part.mark(paper, carried) }
   Desk.load(Exam.new(List.filled_by(texts.size, paper => "Pupil{paper}"), [part], 7))
-}
-
-test "an exam that was saved with key 0 changed keeps its scores, and has no credit again" {
-  fault = each("Off topic", "No credit")
-  var desk = Desk.with_old_key_0(["one", ""], Deduction { fault, cost: 1 }, [Set.of([0, 1])])
-  screen = desk.read("\r")
-  expect screen.contains("0 [x]  -4 No credit") and screen.contains("3 [ ]  -1 {fault}")
-  expect desk.read("\r").contains("Q1 is finished") and saved_scores() == [0, 1]
-
-  desk = Desk.resume()
-  expect desk.sitting.app.question().deductions.size == 4
-  _ = desk.press("\r33r0\r")
-  expect saved_scores() == [0, 2]
-}
-
-type OldMarks = List<[Bool; 3]> where it.size <= 4
-
-test "whatever was saved under key 0, no score changes and Enter gives a waiting blank no points" (
-  is_renamed: Bool,
-  cost: u8,
-  old_marks: OldMarks,
-) {
-  first = Deduction { fault: if is_renamed { "Off topic" } else { "No credit" }, cost: cost % 7 }
-  ids: List<Size> = [0, 1, 2]
-  marks = old_marks.map(ticks => Set.of(ids.filter(id => ticks[id])))
-  var desk = Desk.with_old_key_0(["one", "", "two", "", ""], first, marks)
-  expect_enter_to_give_blanks_nothing(edit desk)
-
-  costs = [first.cost, 2, 1]
-  part = folder.open(exam_folder).exam.questions[0]
-  for paper, carried in marks {
-    expect part.score(paper) == max(4 - carried.keys().sum(id => costs[id]), 0)
-  }
 }
 
 const stale_warning = "Some feedback doesn't match the marks. Press f to replace it."

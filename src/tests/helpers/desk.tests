@@ -1,5 +1,6 @@
 // Runs a sitting with a Session in place of a terminal, on a fake disk of its own. That's much
 // quicker than the whole program, so use it for whatever happens inside a sitting.
+import csv
 import system { FakeDisk }
 import extra/term_ui as ui
 import extra/tui
@@ -11,6 +12,7 @@ import /src/sitting { Sitting, app_of }
 import ./actions { Action, keys_of }
 
 pub const exam_folder: Path = "exam"
+pub const marks_file = "exam/marks.json"
 
 pub type Desk {
   pub disk: FakeDisk,
@@ -25,11 +27,20 @@ pub fn Desk.load(exam: Exam, rows: Size = 24) -> Desk {
   var disk = FakeDisk.new()
   sitting = with Fs, Disk, FileInfo, FileControl = edit disk {
     folder.create(exam_folder, exam)
-    Sitting.new(folder.open(exam_folder), exam_folder)
+    open_sitting()
   }
 
   Desk { disk, sitting, session: ui.Session.new((80, rows)), screen_size: (80, rows) }
 }
+
+// Ends the sitting as a kill would, and starts another.
+pub fn Desk.reopen(edit self) {
+  @sitting = with Fs, Disk, FileInfo, FileControl = edit @disk { open_sitting() }
+  @session = ui.Session.new(@screen_size)
+  @has_quit = false
+}
+
+fn open_sitting() -> Sitting { Sitting.new(folder.open(exam_folder), exam_folder) }
 
 // The keyboard and the screen
 
@@ -78,4 +89,37 @@ pub fn Desk.order(self, number: Size) -> List<Size> {
 // The scores of one question, in that order.
 pub fn Desk.scores(self, number: Size) -> List<Int?> {
   @order(number).map(paper => @app().exam.questions[number].score(paper))
+}
+
+pub fn Desk.saved_exam(self) -> Exam {
+  Exam.decode(@disk.files[marks_file]) catch e { panic("{e}") }
+}
+
+// The saved scores of the first question, from the lowest.
+pub fn Desk.saved_scores(self) -> List<Int> {
+  part = @saved_exam().questions[0]
+  List.filled_by(part.answers.size, paper => part.score(paper)).filter_map(it => it).sorted()
+}
+
+// The feedback
+
+// The text of each file in feedback/, by its name. The table is given without its quotes, since the
+// writer may put those around any cell.
+pub fn Desk.feedback(self) -> Map<Text, Text> {
+  var files = Map<Text, Text>()
+  for path, contents in @disk.files {
+    name = path.strip_prefix("exam/feedback/") else continue
+    text = contents.utf8_lossy()
+    files[name] = if name == "totals.csv" {
+      csv.rows(text, ',').map(cells => cells.join(",")).join("\n")
+    } else {
+      text
+    }
+  }
+
+  files
+}
+
+pub fn Desk.sheets(self) -> List<Text> {
+  @feedback().filter_map((name, text) => if name == "totals.csv" { none } else { text })
 }

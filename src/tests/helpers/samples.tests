@@ -1,6 +1,7 @@
 // Exams for a Desk. Their students are called Pupil0, Pupil1 and so on.
 import /src/answers_file
 import /src/exam { Exam }
+import /src/question { Deduction, Question }
 import /src/rubric_file
 
 pub const ice_rubric = """
@@ -29,4 +30,22 @@ pub fn ice_exam(texts: [Text], seed: u32 = 7) -> Exam {
 // The two questions of `ice_rubric`, with answers that all differ.
 pub fn class_of(size: Size, seed: u32 = 7) -> Exam {
   ice_exam(List.filled_by(size, paper => "ice #{paper}."), seed)
+}
+
+// Q1 alone, which is worth 4 and whose key 1 costs 2.
+pub fn one_question(texts: [Str]) -> Exam {
+  rows = List.filled_by(texts.size, paper => "Pupil{paper},{texts[paper]}\n")
+  exam_from("Q1 (4) Why?\n-2 No density", "student,Q1\n{rows.join("")}")
+}
+
+// An earlier version could save any fault and cost under key 0. The first papers get the `marks`.
+pub fn older_exam(texts: [Text], key_0: Deduction, marks: [Set<Size>]) -> Exam {
+  deductions = [
+    key_0,
+    Deduction { fault: "No density", cost: 2 },
+    Deduction { fault: "Vague", cost: 1 },
+  ]
+  var part = Question.new("Q1", "Why?", 4, deductions, texts)
+  for paper, carried in marks { part.mark(paper, carried) }
+  Exam.new(List.filled_by(texts.size, paper => "Pupil{paper}"), [part], 7)
 }
