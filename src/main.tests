@@ -48,100 +48,6 @@ fn load_and_start() -> HostProcess {
   resume()
 }
 
-fn expect_refusal(command: Str, message: Str) {
-  result = run_command(command)
-  expect result.exit_code == 1 and result.stderr.contains(message)
-}
-
-test "q quits, and Ctrl-C isn't a success" with scenarios {
-  with_files(() => {
-    first = load_and_start()
-    first.type_text("q")
-    expect first.wait_for_exit(5s) == 0
-    second = resume()
-    second.type_text("\x03")
-    expect second.wait_for_exit(5s) == 130
-  })
-}
-
-test "a file that breaks the exam's rules is refused" with scenarios {
-  with_files(() => {
-    expect run_command(load_command).exit_code == 0
-    expect_refusal("mark exam", "can't use the terminal")
-    saved = read_file("exam/marks.json") else panic("it was just loaded")
-    (good, bad) = each((`"Bo"`, `"Bo","Cy"`), (`"carried":[]`, `"carried":[2]`), ("}]}", ""))
-    write_file("exam/marks.json", saved.replace(good, bad))
-    expect_refusal("mark exam", "marks.json is damaged")
-  })
-}
-
-test "a confirmed mark survives a kill or a power cut, and marking resumes after it"
-    with scenarios {
-  with_files(() => {
-    process = load_and_start()
-    press(process, "\r1\r", "Answer 2")
-    if each(true, false) { power_loss() } else { process.signal(:kill) }
-    wait(1s)
-
-    next = resume()
-    press(next, "\r", "Answer 2 (new)")
-    press(next, "\x1b[D", "Score 3/5")
-  })
-}
-
-test "whatever fails, the screen doesn't move on from an unsaved mark in silence" with scenarios {
-  with_files(() => {
-    process = load_and_start()
-    press(process, "\r1", "Score 3/5")
-    simulate(() => {
-      process.type_text("\r")
-      wait(1s)
-    })
-
-    shown = screen(process)
-    power_loss()
-    next = resume()
-    if shown.contains("Answer 2") and not shown.contains("NOT SAVED") {
-      press(next, "", "1 of 2 papers")
-    }
-  })
-}
-
-test "a full disk is reported, and the mark is saved once there's room" with scenarios {
-  with_files(() => {
-    process = load_and_start()
-    set_disk_fault(:full)
-    press(process, "\r1\r", "NOT SAVED")
-    press(process, "q", "Quitting now would lose marks")
-    set_disk_fault(:ok)
-    expect becomes_true(5s, () => not screen(process).contains("NOT SAVED"))
-    power_loss()
-    press(resume(), "", "1 of 2 papers")
-  })
-}
-
-test "leaving with marks that can't be saved is a failure" with scenarios {
-  with_files(() => {
-    process = load_and_start()
-    set_disk_fault(:full)
-    press(process, "\r1\r", "NOT SAVED")
-    process.type_text("\x03")
-    expect process.wait_for_exit(5s) == 1
-    expect process.stderr().contains("the latest marks weren't saved")
-  })
-}
-
-test "a second sitting is refused until the first has ended" with scenarios {
-  with_files(() => {
-    first = load_and_start()
-    expect_refusal("mark exam", "being marked in another window")
-    press(first, "\r1\r", "Answer 2")
-    first.signal(:term)
-    expect first.wait_for_exit(10s) is not none
-    press(resume(), "", "1 of 2 papers")
-  })
-}
-
 // The total on each student's sheet, if it has been written.
 fn released_totals() -> List<Text> {
   ["01-ann", "02-bo"]
@@ -248,21 +154,6 @@ test "a withheld paper's sheet from before marks.json was restored doesn't outla
   })
 }
 
-test "a sitting that was left open doesn't save over the exam that has taken its place"
-    with scenarios {
-  with_files(() => {
-    forgotten = load_and_start()
-    remove_file("exam/marks.json")
-    write_file("answers.csv", "student,Q1\nCy,It sinks.\nDi,It sinks.\n")
-    expect run_command(load_command).exit_code == 0
-    other = read_file("exam/marks.json")
-
-    press(forgotten, "\r1\r", "Answer 2")
-    expect read_file("exam/marks.json") == other
-    expect screen(forgotten).contains("NOT SAVED, still trying: exam/marks.json: it has changed")
-  })
-}
-
 test "no total outlasts a release after marks.json is restored to before any paper was marked"
     with scenarios {
   with_files(() => {
@@ -323,140 +214,6 @@ fn start_a_and_b() -> HostProcess {
   write_file("rubric.txt", "Q1 (4) Why?\n-2 Vague\n")
   write_file("answers.csv", "student,Q1\nAnn,a\nBo,b\n")
   load_and_start()
-}
-
-// Confirms both answers with key 1, and puts back the marks file from before. Returns that too.
-fn confirm_and_put_back() -> (HostProcess, Text) {
-  process = start_a_and_b()
-  backup = read_marks()
-  press(process, "\r1\r1\r", "2 of 2 papers")
-  write_file(marks_path, backup)
-  (process, backup)
-}
-
-fn expect_to_reopen_at_2_of_4() {
-  process = resume()
-  expect screen(process).contains("2 of 2 papers") and not screen(process).contains("doesn't match")
-  press(process, "f", "Wrote 2 sheets")
-  expect released_totals() == ["Total: 2/4", "Total: 2/4"]
-}
-
-test "marks that were replaced after the last change stop q, and make Ctrl-C a failure"
-    with scenarios {
-  with_files(() => {
-    (process, backup) = confirm_and_put_back()
-    if each(true, false) {
-      press(process, "q", "NOT SAVED")
-      expect process.wait_for_exit(5s) is none
-    }
-
-    process.type_text("\x03")
-    expect process.wait_for_exit(5s) == 1
-    expect process.stderr().contains("the latest marks weren't saved") and read_marks() == backup
-  })
-}
-
-test "f warns of a replaced marks file, and moving that away saves the marks" with scenarios {
-  with_files(() => {
-    (process, _) = confirm_and_put_back()
-    press(process, "f", "NOT SAVED")
-    expect feedback_paths().is_empty()
-
-    remove_file(marks_path)
-    expect becomes_true(5s, () => not screen(process).contains("NOT SAVED"))
-    press(process, "f", "Wrote 2 sheets")
-    quit(process)
-    expect_to_reopen_at_2_of_4()
-  })
-}
-
-test "a marks file that was deleted is written again on the way out" with scenarios {
-  with_files(() => {
-    process = start_a_and_b()
-    press(process, "\r1\r1\r", "2 of 2 papers")
-    remove_file(marks_path)
-    quit(process)
-    expect_to_reopen_at_2_of_4()
-  })
-}
-
-type Happening = change | release | replace_file | remove_file | pause
-type Happenings = List<Happening> where it.size <= 6
-type WayOut = q | ctrl_c | end_of_input | term | hangup
-
-test "however a sitting ends, its marks are in the marks file or the teacher is told" (
-  happenings: Happenings,
-  way_out: WayOut,
-) with scenarios {
-  set_time_limit(120s)
-  with_files(() => {
-    process = start_a_and_b()
-    backup = read_marks()
-    press(process, "\r1\r1\r", "2 of 2 papers")
-
-    var changes = 0, is_replaced = false
-    for happening in happenings {
-      before = all_files()
-      match happening {
-        :change => {
-          changes += 1
-          shown = screen_after(process, "\rnExtra\r1\r\r\x1b")
-          expect shown.contains("NOT SAVED") == is_replaced
-        }
-        :release => {
-          shown = screen_after(process, "f")
-          expect shown.contains("NOT SAVED") == is_replaced
-          expect shown.contains("Wrote 2 sheets") == not is_replaced
-          if not is_replaced { expect read_marks().count("Extra") == changes }
-        }
-        :replace_file => {
-          write_file(marks_path, backup)
-          is_replaced = true
-          continue
-        }
-        :remove_file => {
-          if before.has(marks_path) { remove_file(marks_path) }
-          is_replaced = false
-        }
-        :pause => {
-          wait(5s)
-          if not is_replaced { expect not screen(process).contains("NOT SAVED") }
-        }
-      }
-
-      if is_replaced { expect all_files() == before }
-    }
-
-    match way_out {
-      :q => if is_replaced {
-        press(process, "q", "NOT SAVED")
-        process.type_text("\x03")
-      } else {
-        process.type_text("q")
-      }
-      :ctrl_c => process.type_text("\x03")
-      :end_of_input => process.close_input()
-      :term => process.signal(:term)
-      :hangup => process.signal(:hup)
-    }
-
-    expect process.wait_for_exit(10s) == match way_out {
-      :term => 143
-      :hangup => 129
-      _ if is_replaced => 1
-      :q => 0
-      else => 130
-    }
-
-    expect process.stderr().contains("the latest marks weren't saved") == is_replaced
-    if is_replaced {
-      expect read_marks() == backup
-    } else {
-      power_loss()
-      expect read_marks().count("Extra") == changes
-      expect_to_reopen_at_2_of_4()
-    }
-  })
 }
 
 // Old sheets that are no current paper's
@@ -525,16 +282,3 @@ test "old sheets go even if other papers have taken their numbers, and her own f
     expect not screen(resume()).contains("doesn't match")
   })
 }
-
-// Columns that won't be marked
-
-table Heading | text: Str {
-  missing     | ""
-  spaces      | "\u{a0} "
-  comments    | "Comments"
-  time        | "Time"
-}
-
-// A column that isn't in the rubric. `at` is how many columns are to its left when it's put in.
-data Extra { heading: Heading, at: u8, is_written: [Bool; 2] }
-type Extras = List<Extra> where it.size <= 4

@@ -6,7 +6,6 @@ import system { FakeDisk }
 import unicode
 import extra/tui
 import ./answers_file
-import ./question { Deduction, Question }
 import ./queue { Queue }
 import ./rubric_file
 import ./update
@@ -633,86 +632,6 @@ test "any marking of a class that repeats its answers agrees with the model" (
   expect_marking_to_agree(Desk.load(exam), model, head_start, steps)
 }
 
-// What a teacher might do in a window that's still open. Each ends in the overview.
-table Errand | keys: Str                          | is_change: Bool {
-  remark     | "\r1\r\x1b"                        | true
-  reprice    | "\r11r3\r\x1b"                     | true
-  split      | "\r11s\r1\r\rOther\r2\r\r\x1b\x1b" | true
-  add        | "\rnMore\r1\r\r\x1b"               | true
-  release    | "f"                                | false
-}
-
-type Errands = List<Errand> where it.size <= 4
-
-fn finish_and_release(edit desk: Desk) {
-  while not desk.press("\r").text().contains("4 of 4 papers") {}
-  expect desk.press("f").text().contains("Wrote 4 sheets")
-}
-
-test "whatever's done in a sitting whose folder has been taken over, it warns and touches nothing" (
-  other_seed: u8,
-  earlier: Errands,
-  later: Errands,
-) {
-  set_time_limit(120s)
-  var desk = Desk.load(sample(7))
-  finish_and_release(edit desk)
-  for errand in earlier { _ = desk.press(errand.keys) }
-
-  // Even with the same seed, this copy has marks that the first one doesn't.
-  var other = Desk.load(sample(other_seed))
-  finish_and_release(edit other)
-  _ = other.press("\r0\r\x1bf")
-  theirs = copy Fs.files
-
-  for errand in later {
-    screen = desk.press(errand.keys).text()
-    expect screen.contains(if errand.is_change { "NOT SAVED" } else { "Can't write the feedback" })
-    expect Fs.files == theirs
-  }
-}
-
-test "a sitting's own saves are never taken for someone else's, however they failed" {
-  set_time_limit(120s)
-  var desk = Desk.load(sample(7))
-  finish_and_release(edit desk)
-
-  // A save's last sync comes after the new file is in place, so it can fail although it was made.
-  for good_syncs in [each(0..4), each(0..4), each(0..4)] {
-    Fs.syncs_before_failure = good_syncs
-    _ = desk.press(Errand.add.keys)
-  }
-
-  Fs.syncs_before_failure = none
-  expect not desk.press(Errand.remark.keys).text().contains("NOT SAVED")
-  expect folder.open(exam_folder).exam.questions == desk.sitting.app.exam.questions
-}
-
-test "wherever writing a missing marks file fails, q waits until it would last a power cut" {
-  var desk = Desk.with_answers(["one", "two"])
-  _ = desk.press("\r1\r1\r")
-  io.remove("exam/marks.json")
-  Fs.failing_changes = [each(0..8)]
-  screen = desk.read("q")
-  if not desk.session.has_quit() {
-    expect screen.contains("NOT SAVED")
-    _ = desk.press("q")
-  }
-
-  expect desk.session.has_quit()
-  Disk.restart(each(0..4))
-  expect saved_scores() == [2, 2]
-}
-
-test "a sitting that changes nothing writes nothing, but still notices a replaced file" {
-  var desk = Desk.with_old_key_0(["one"], Deduction { fault: "Off topic", cost: 1 }, [])
-  is_replaced = each(false, true)
-  if is_replaced { io.save("exam/marks.json", "another") }
-  changes = Fs.changes_tried
-  expect desk.read(each("fq", "q")).contains("NOT SAVED") == is_replaced
-  expect desk.session.has_quit() == not is_replaced and Fs.changes_tried == changes
-}
-
 // A class of those of these students who are present, with the first of its papers marked.
 fn partly_marked(present: [Bool; 3], marked: Size, carried: Set<Size>) -> Exam {
   var answers = "student,Q1\n"
@@ -790,18 +709,6 @@ fn saved_scores() -> List<Int> {
 
 fn written_sheets() -> List<Text> {
   written_feedback().filter_map((name, text) => if name == "totals.csv" { none } else { text })
-}
-
-// An earlier version could save any fault and cost under key 0.
-fn Desk.with_old_key_0(texts: [Text], first: Deduction, marks: [Set<Size>]) -> Desk {
-  deductions = [
-    first,
-    Deduction { fault: "No density", cost: 2 },
-    Deduction { fault: "Vague", cost: 1 },
-  ]
-  var part = Question.new("Q1", "Why?", 4, deductions, texts)
-  for paper, carried in marks { part.mark(paper, carried) }
-  Desk.load(Exam.new(List.filled_by(texts.size, paper => "Pupil{paper}"), [part], 7))
 }
 
 const stale_warning = "Some feedback doesn't match the marks. Press f to replace it."

@@ -1,6 +1,7 @@
 // Runs a sitting with a Session in place of a terminal, on a fake disk of its own. That's much
 // quicker than the whole program, so use it for whatever happens inside a sitting.
 import csv
+import io
 import system { FakeDisk }
 import extra/term_ui as ui
 import extra/tui
@@ -12,7 +13,7 @@ import /src/sitting { Sitting, app_of }
 import ./actions { Action, keys_of }
 
 pub const exam_folder: Path = "exam"
-pub const marks_file = "exam/marks.json"
+pub const marks_file: Path = "exam/marks.json"
 
 pub type Desk {
   pub disk: FakeDisk,
@@ -71,6 +72,12 @@ pub fn Desk.frame_after_any_key(edit self, choice: u8) -> tui.Frame {
   @frame_after([])
 }
 
+// A save that failed is tried again every two seconds. Returns the text on the screen after that.
+pub fn Desk.wait_for_retry(edit self) -> Text {
+  @session.advance(2s)
+  @screen()
+}
+
 pub fn Desk.resize(edit self, columns: Size, rows: Size) {
   @screen_size = (columns, rows)
   @session.resize(@screen_size)
@@ -92,7 +99,7 @@ pub fn Desk.scores(self, number: Size) -> List<Int?> {
 }
 
 pub fn Desk.saved_exam(self) -> Exam {
-  Exam.decode(@disk.files[marks_file]) catch e { panic("{e}") }
+  Exam.decode(@disk.files["exam/marks.json"]) catch e { panic("{e}") }
 }
 
 // The saved scores of the first question, from the lowest.
@@ -122,4 +129,14 @@ pub fn Desk.feedback(self) -> Map<Text, Text> {
 
 pub fn Desk.sheets(self) -> List<Text> {
   @feedback().filter_map((name, text) => if name == "totals.csv" { none } else { text })
+}
+
+// What something other than the sitting does to the disk
+
+pub fn Desk.write_file(edit self, file: Path, contents: [u8]) {
+  with Fs, Disk, FileInfo, FileControl = edit @disk { io.save(file, contents) }
+}
+
+pub fn Desk.remove_file(edit self, file: Path) {
+  with Fs, Disk, FileInfo, FileControl = edit @disk { io.remove(file) }
 }

@@ -49,3 +49,15 @@ pub fn older_exam(texts: [Text], key_0: Deduction, marks: [Set<Size>]) -> Exam {
   for paper, carried in marks { part.mark(paper, carried) }
   Exam.new(List.filled_by(texts.size, paper => "Pupil{paper}"), [part], 7)
 }
+
+// Four students, and one blank answer to each of the two questions of `ice_rubric`.
+pub fn class_with_blanks(seed: u32 = 7) -> Exam {
+  answers = """
+    student,Q1,Q2
+    Pupil0,ice #0.,speed #0.
+    Pupil1,ice #1.,
+    Pupil2,ice #2.,speed #2.
+    Pupil3,,speed #3.
+    """
+  exam_from(ice_rubric, answers, seed)
+}
