@@ -65,52 +65,6 @@ fn mark_and_release() -> HostProcess {
   process
 }
 
-test "feedback is written only for the papers that are fully marked" with scenarios {
-  with_files(() => {
-    process = load_and_start()
-    press(process, "f", "No paper is fully marked yet")
-    expect read_file("exam/feedback/totals.csv") is none
-    press(process, "\r1\r\x1b", "1 of 2 papers")
-    press(process, "f", "Wrote 1 sheet and the totals to exam/feedback. Withheld: 1.")
-    expect released_totals() == ["Total: 3/5"]
-  })
-}
-
-test "a change removes just the feedback that it makes wrong" with scenarios {
-  with_files(() => {
-    process = mark_and_release()
-    write_file("exam/feedback/mine.txt", "not the program's")
-    press(process, each("1\r", "r1\r", "s\r1\r\rWrong\r4\r\r"), "Removed 2 feedback files")
-    expect released_totals() == ["Total: 5/5"] and read_file("exam/feedback/totals.csv") is none
-    expect read_file("exam/feedback/mine.txt") is not none
-  })
-}
-
-test "marks that can't be saved aren't released" with scenarios {
-  with_files(() => {
-    process = load_and_start()
-    set_disk_fault(:full)
-    press(process, "\r1\r1\rf", "Can't write the feedback")
-    expect released_totals().is_empty()
-  })
-}
-
-test "whatever fails during a split, no total is left out for an unmarked paper" with scenarios {
-  with_files(() => {
-    process = mark_and_release()
-    press(process, "s\r1\r\rWrong\r4\r", "This sends back 1 answer.")
-    simulate(() => {
-      process.type_text("\r")
-      wait(5s)
-    })
-
-    power_loss()
-    if not screen(resume()).contains("2 of 2 papers") {
-      expect released_totals() == ["Total: 5/5"] and read_file("exam/feedback/totals.csv") is none
-    }
-  })
-}
-
 test "a sheet that can't be removed or written doesn't give away whose it is" with scenarios {
   with_files(() => {
     process = mark_and_release()
@@ -160,22 +114,6 @@ test "no total outlasts a release after marks.json is restored to before any pap
     release_and_restore()
     press(resume(), "f", "there's no feedback to write. Removed 3 old")
     expect released_totals().is_empty() and read_file("exam/feedback/totals.csv") is none
-  })
-}
-
-test "feedback that's removed by the last save, after Ctrl-C, is reported too" with scenarios {
-  with_files(() => {
-    process = mark_and_release()
-
-    // The save stops before it has removed anything.
-    saved = read_file("exam/marks.json") else panic("it was just saved")
-    write_file("exam/marks.json", "replaced")
-    press(process, "1\r", "NOT SAVED")
-    write_file("exam/marks.json", saved)
-    process.type_text("\x03")
-    expect process.wait_for_exit(5s) == 130
-    expect released_totals() == ["Total: 5/5"]
-    expect process.stderr().contains("removed 2 feedback files")
   })
 }
 

@@ -701,12 +701,6 @@ fn Desk.with_answers(texts: [Str]) -> Desk {
 // Types the keys, and returns the text on the screen.
 fn Desk.read(edit self, keys: Str) -> Text { @press(keys).text() }
 
-// The saved scores of the first question, from the lowest.
-fn saved_scores() -> List<Int> {
-  part = folder.open(exam_folder).exam.questions[0]
-  List.filled_by(part.answers.size, paper => part.score(paper)).filter_map(it => it).sorted()
-}
-
 fn written_sheets() -> List<Text> {
   written_feedback().filter_map((name, text) => if name == "totals.csv" { none } else { text })
 }
@@ -821,20 +815,6 @@ fn Desk.wait_for_retry(edit self) -> Text {
   @read("")
 }
 
-test "feedback that a failed save removed is reported when the retry succeeds" {
-  var desk = Desk.with_answers(["one", "two"])
-  expect desk.read("\r\r\rf").contains("Wrote 2 sheets")
-  room = replace(edit Fs.max_file_size, 0)
-  expect desk.read("\r1\r").contains("NOT SAVED")
-
-  Fs.max_file_size = room
-  screen = desk.wait_for_retry()
-  expect not screen.contains("NOT SAVED") and screen.contains("Removed 2 feedback files")
-  expect saved_scores() == [2, 4]
-  expect written_feedback().size == 1 and written_sheets()[0].contains("Total: 4/4")
-  expect not desk.read("x").contains("Removed")
-}
-
 // How many files the screen says were removed.
 fn removals_on(screen: Str) -> Int {
   (_, some(rest)) = screen.words().list().join(" ").cut_text("Removed ") else return 0
@@ -847,42 +827,8 @@ fn lost_from(before: Map<Text, Text>) -> List<Text> {
   before.keys().filter(name => now.get(name) != before[name])
 }
 
-// What a teacher might do at a check while the screen says NOT SAVED.
-table Meanwhile | keys: Str {
-  idle          | ""
-  tick          | "1"
-  differ        | "\r"
-  form          | "n"
-  undo          | "11r2\r"
-  release       | "\x1bf"
-}
-
 // Each is how many changes the disk allows before it fails one.
 type Failures = List<Small> where it.size <= 3
-
-test "wherever a save fails, all that it removed is reported when NOT SAVED goes" (
-  failures: Failures,
-  is_split: Bool,
-  meanwhile: Meanwhile,
-) {
-  set_time_limit(120s)
-  var desk = Desk.with_answers(["one", "two", "three"])
-  expect desk.read("\r1\r\r\x1bf").contains("Wrote 2 sheets")
-  before = written_feedback()
-
-  Fs.failing_changes = failures.map(good => Int(good))
-  var screen = desk.read(if is_split { "\r11s\r1\r\rWrong\r4\r\r" } else { "\r11r3\r" })
-  var lost = Set.of(lost_from(before))
-  for key in meanwhile.keys.chars {
-    if not screen.contains("NOT SAVED") { break }
-    screen = desk.read("{key}")
-    lost.extend(lost_from(before))
-  }
-
-  while screen.contains("NOT SAVED") { screen = desk.wait_for_retry() }
-  lost.extend(lost_from(before))
-  expect removals_on(screen) == lost.size and not screen.contains("pupil")
-}
 
 test "wherever f fails, each old file that it removed is reported once" (
   failures: Failures,

@@ -131,6 +131,12 @@ pub fn Desk.sheets(self) -> List<Text> {
   @feedback().filter_map((name, text) => if name == "totals.csv" { none } else { text })
 }
 
+// The files of `before` that are no longer in the feedback as they were.
+pub fn Desk.lost_from(self, before: Map<Text, Text>) -> List<Text> {
+  now = @feedback()
+  before.keys().filter(name => now.get(name) != before[name])
+}
+
 // What something other than the sitting does to the disk
 
 pub fn Desk.write_file(edit self, file: Path, contents: [u8]) {

@@ -15,3 +15,9 @@ pub fn ticks_on(screen: Str) -> (List<Int>, Bool) {
   keys = rows.map(row => row.cut_text(" [x]").0.last_bytes(1).to_int() else panic("{screen}"))
   (keys, screen.contains(same_text_line))
 }
+
+// How many files the screen says were removed.
+pub fn removals_on(screen: Str) -> Int {
+  (_, some(rest)) = words_on(screen).cut_text("Removed ") else return 0
+  rest.cut(' ').0.to_int() else panic("{screen}")
+}
