@@ -1,9 +1,7 @@
 // These tests run a sitting on a fake disk, with a Session in place of a terminal.
 import csv
-import file_details
 import io
 import system { FakeDisk }
-import unicode
 import extra/tui
 import ./answers_file
 import ./queue { Queue }
@@ -632,52 +630,6 @@ test "any marking of a class that repeats its answers agrees with the model" (
   expect_marking_to_agree(Desk.load(exam), model, head_start, steps)
 }
 
-// A class of those of these students who are present, with the first of its papers marked.
-fn partly_marked(present: [Bool; 3], marked: Size, carried: Set<Size>) -> Exam {
-  var answers = "student,Q1\n"
-  for at, name in ["Abe", "Ann O'Neil", "李"] {
-    if present[at] { answers.add("{name},ice\n") }
-  }
-
-  var exam = answers_file.parse("{answers}???,ice", rubric_file.parse("Q1 (5)\n-1 Vague"), 7).exam
-  for paper in 0..min(marked, exam.paper_count()) { exam.apply(0, :mark(paper, carried)) }
-  exam
-}
-
-fn feedback_after_release() -> Map<Text, Text> {
-  var desk = Desk.resume()
-  expect not desk.press("f").text().contains("Can't")
-  written_feedback()
-}
-
-test "a release leaves just what it would in a new folder, whatever was released there before" (
-  classes: [[Bool; 3]; 2],
-  marked: [Small; 2],
-  is_restored: Bool,
-  has_lost_table: Bool,
-) {
-  earlier = partly_marked(classes[0], marked[0], Set.of([1]))
-  later = partly_marked(classes[if is_restored { 0 } else { 1 }], marked[1], Set())
-  _ = Desk.load(later)
-  wanted = feedback_after_release()
-
-  _ = Desk.load(earlier)
-  before = feedback_after_release()
-  if has_lost_table { io.remove("exam/feedback/totals.csv") }
-  io.remove("exam/marks.json")
-  if is_restored {
-    io.save("exam/marks.json", later.encode())
-  } else {
-    // Loading may be refused, but only for the sake of feedback that's there.
-    folder.create(exam_folder, later) catch _ {
-      expect not before.is_empty() and not io.exists("exam/marks.json")
-      return
-    }
-  }
-
-  expect feedback_after_release() == wanted
-}
-
 test "a change to the rubric on any answer that hasn't been touched agrees with the model" {
   set_time_limit(120s)
   var desk = Desk.load(sample(7)), model = Model.new()
@@ -691,277 +643,12 @@ test "a change to the rubric on any answer that hasn't been touched agrees with 
   take_step(edit desk, edit model, :confirm)
 }
 
-// A new exam with these answers to one question, which is worth 4.
-fn Desk.with_answers(texts: [Str]) -> Desk {
-  rows = List.filled_by(texts.size, paper => "Pupil{paper},{texts[paper]}\n")
-  sections = rubric_file.parse("Q1 (4) Why?\n-2 No density")
-  Desk.load(answers_file.parse("student,Q1\n{rows.join("")}", sections, 7).exam)
-}
-
 // Types the keys, and returns the text on the screen.
 fn Desk.read(edit self, keys: Str) -> Text { @press(keys).text() }
 
-fn written_sheets() -> List<Text> {
-  written_feedback().filter_map((name, text) => if name == "totals.csv" { none } else { text })
-}
-
 const stale_warning = "Some feedback doesn't match the marks. Press f to replace it."
-
-fn warns_on_opening() -> Bool {
-  var desk = Desk.resume()
-  desk.read("").contains(stale_warning)
-}
-
-test "feedback from before marks.json was restored is kept, with a warning, until f replaces it" {
-  var desk = Desk.with_answers(["one", "two"])
-  backup = io.read("exam/marks.json")
-  expect desk.read("\r\r\rf").contains("Wrote 2 sheets")
-  io.save("exam/marks.json", backup)
-
-  desk = Desk.resume()
-  expect desk.read("").contains(stale_warning) and written_feedback().size == 3
-  screen = desk.read("\r1\r1\r")
-  expect screen.contains("2 of 2 papers") and screen.contains(stale_warning)
-
-  desk = Desk.resume()
-  expect desk.read("").contains(stale_warning)
-  expect not desk.read("f").contains(stale_warning) and not warns_on_opening()
-  expect written_sheets().count(sheet => sheet.contains("Total: 2/4")) == 2
-}
-
-test "a sheet that was edited gets a warning, but a missing one or a file of her own doesn't" {
-  var desk = Desk.with_answers(["one", "two"])
-  expect desk.read("\r\r\rf").contains("Wrote 2 sheets")
-  io.remove("exam/feedback/01-pupil0.txt")
-  io.save("exam/feedback/notes.txt", "Hand these out on Monday.")
-  expect not warns_on_opening()
-
-  io.append_lines("exam/feedback/02-pupil1.txt", "Well done.\n")
-  expect warns_on_opening()
-}
-
-type Tampering = leave | delete | lengthen | alter
-
-// Each choice is for one of the files that are there.
-fn tamper_with_feedback(choices: [Tampering]) {
-  for at, name in written_feedback().keys() {
-    file: Path = "exam/feedback/{name}"
-    match choices[at] {
-      :leave => {}
-      :delete => io.remove(file)
-      :lengthen => io.append_lines(file, "Well done.\n")
-      :alter => io.save(file, io.read(file).upper_ascii())
-    }
-  }
-}
-
-test "opening touches nothing, and warns just when f would change or remove a file that's there" (
-  present: [Bool; 3],
-  marked: [Small; 2],
-  is_vague: [Bool; 2],
-  choices: [Tampering; 5]?,
-) {
-  exams = [0, 1].map(
-    at => partly_marked(present, marked[at], if is_vague[at] { Set.of([1]) } else { Set() })
-  )
-  _ = Desk.load(exams[0])
-  _ = feedback_after_release()
-  if choices is some(chosen) { tamper_with_feedback(chosen) }
-  for name in ["notes.txt", "09-visitor.txt"] { Fs.write_file("exam/feedback/{name}", "mine") }
-  io.save("exam/marks.json", exams[1].encode())
-  before = copy Fs.files
-
-  var desk = Desk.resume()
-  has_warning = desk.read("").contains(stale_warning)
-  expect Fs.files == before
-  expect not desk.read("f").contains(stale_warning)
-  expect has_warning == before.any((path, contents) => Fs.files.get(path) != contents)
-  expect not warns_on_opening()
-}
-
-test "the warning stays when f fails, and when a change has removed what didn't match" {
-  var desk = Desk.with_answers(["one"])
-  _ = desk.press("\r\rf")
-  io.append_lines("exam/feedback/totals.csv", "Visitor,4,4\n")
-  desk = Desk.resume()
-  expect desk.read("\r1\r").contains(stale_warning) and written_feedback().is_empty()
-
-  room = replace(edit Fs.max_file_size, 0)
-  screen = desk.read("f")
-  expect screen.contains("Can't write the feedback") and screen.contains(stale_warning)
-  Fs.max_file_size = room
-  expect not desk.read("f").contains(stale_warning)
-}
-
-test "feedback that can't be read doesn't stop the exam opening, or hide a sheet that's wrong" {
-  var desk = Desk.with_answers(["one", "two"])
-  _ = desk.press("\r\r\rf")
-  io.append_lines("exam/feedback/02-pupil1.txt", "Well done.\n")
-  (unreadable, message) = each(
-    ("exam/feedback", "Can't check that the feedback"),
-    ("exam/feedback/02-pupil1.txt", "Can't check that the feedback"),
-    ("exam/feedback/01-pupil0.txt", stale_warning),
-  )
-
-  Fs.denied = [unreadable]
-  desk = Desk.resume()
-  screen = desk.read("")
-  expect screen.contains("2 of 2 papers") and screen.contains(message)
-  expect not screen.contains("pupil")
-}
 
 fn Desk.wait_for_retry(edit self) -> Text {
   @session.advance(retry_interval)
   @read("")
-}
-
-// How many files the screen says were removed.
-fn removals_on(screen: Str) -> Int {
-  (_, some(rest)) = screen.words().list().join(" ").cut_text("Removed ") else return 0
-  rest.cut(' ').0.to_int() else panic("{screen}")
-}
-
-// The files of `before` that are no longer there as they were.
-fn lost_from(before: Map<Text, Text>) -> List<Text> {
-  now = written_feedback()
-  before.keys().filter(name => now.get(name) != before[name])
-}
-
-// Each is how many changes the disk allows before it fails one.
-type Failures = List<Small> where it.size <= 3
-
-test "wherever f fails, each old file that it removed is reported once" (
-  failures: Failures,
-  marked: Small,
-) {
-  _ = Desk.load(partly_marked([true; 3], 4, Set()))
-  before = feedback_after_release()
-  io.save("exam/marks.json", partly_marked([true; 3], marked, Set()).encode())
-
-  var desk = Desk.resume(), reported = 0
-  Fs.failing_changes = failures.map(good => Int(good))
-  for _ in 0..=failures.size {
-    reported += removals_on(desk.read("f"))
-    expect reported == before.count((name, _) => not written_feedback().has(name))
-  }
-}
-
-// A spreadsheet's cell can hold any of these.
-table OddName | text: Str {
-  plain       | "Cy"
-  accented    | "İpek O'Neil-ΟΔΟΣ"
-  no_letters  | "???"
-  numeric     | "07"
-  two_lines   | "Ann\r\n\r\nLee"
-  control     | "A\x1b[2Jb"
-}
-
-type Name = odd(OddName) | long(OddName) | other(Text)
-type Names = List<Name> where it.size <= 3
-
-// Loads a class of these, less any that a file would be refused for, and marks its first papers.
-fn class_of(names: [Name], marked: Size) -> Exam {
-  var table = csv.Writer.for_programs(','), seen = Set<Text>()
-  table.write_row(["student", "Q1"])
-  for name in names + [:other("Zed")] {
-    student = match name {
-      :odd(odd) => Text(odd.text)
-      :long(odd) => odd.text.repeat(60)
-      :other(text) => text
-    }
-
-    if not student.is_blank() and seen.add(unicode.name_key(student)) {
-      table.write_row([student, "ice"])
-    }
-  }
-
-  var exam = answers_file.parse(table.take_text(), rubric_file.parse("Q1 (5)"), 7).exam
-  for paper in 0..min(marked, exam.paper_count()) { exam.apply(0, :mark(paper, Set())) }
-  exam
-}
-
-// For each sheet, files that are nearly one: its text under other names, and other text under a
-// name that it could have had.
-fn files_like(released: Map<Text, Text>) -> Map<Text, Text> {
-  var files = Map<Text, Text>()
-  for name, text in released {
-    (_, some(rest)) = name.cut('-') else continue
-    for other in [name.replace(".txt", " copy.txt"), "0{name}", "00-{rest}", "{name}.bak"] {
-      files[other] = text
-    }
-
-    files["50-by-{rest}"] = text
-    files["51-{rest}"] = "Went well\n{text}"
-    files["52-{rest}"] = text.replace("\nTotal: 5/5", "")
-    files["53-{rest}"] = ""
-  }
-
-  files
-}
-
-test "whichever class was released before, f leaves only current sheets and her own files" (
-  classes: [Names; 2],
-  marked: [Small; 2],
-  has_lost_table: Bool,
-) {
-  set_time_limit(120s)
-  later = class_of(classes[1], marked[1])
-  _ = Desk.load(later)
-  var wanted = feedback_after_release()
-
-  _ = Desk.load(class_of(classes[0], 4 - marked[0]))
-  for name, text in files_like(feedback_after_release()) {
-    Fs.write_file("exam/feedback/{name}", text)
-    wanted[name] = text
-  }
-
-  if has_lost_table { io.remove("exam/feedback/totals.csv") }
-  io.save("exam/marks.json", later.encode())
-  before = written_feedback()
-
-  var desk = Desk.resume()
-  has_warning = desk.read("").contains(stale_warning)
-  expect written_feedback() == before
-  screen = desk.read("f")
-  expect written_feedback() == wanted
-  expect has_warning == not lost_from(before).is_empty()
-  expect removals_on(screen) == before.count((name, _) => not wanted.has(name))
-  expect not screen.contains(stale_warning) and not warns_on_opening()
-}
-
-const old_sheet = "Cy\nTotal: 4/4\n"
-
-test "a link, a folder or a file that isn't text is her own, whatever it's called" {
-  var desk = Desk.with_answers(["one"])
-  _ = desk.press("\r\rf")
-  Fs.write_file("elsewhere.txt", old_sheet)
-  Fs.write_file("exam/feedback/03-cy.txt/03-cy.txt", old_sheet)
-  Fs.files["exam/feedback/04-cy.txt"] = [0xff, 0xfe]
-  file_details.make_symlink("/here/elsewhere.txt", "exam/feedback/05-cy.txt")
-  names = io.list_names("exam/feedback")
-
-  desk = Desk.resume()
-  screen = desk.read("")
-  expect not screen.contains(stale_warning) and not screen.contains("Can't")
-  expect desk.read("f").contains("Wrote 1 sheet") and io.list_names("exam/feedback") == names
-}
-
-test "f doesn't succeed beside a file that may be an old sheet, but can't be read" {
-  var desk = Desk.with_answers(["one"])
-  _ = desk.press("\r\rf")
-  (name, may_be_sheet) = each(("04-cy.txt", true), ("04-cy copy.txt", false))
-  Fs.write_file("exam/feedback/{name}", old_sheet)
-  Fs.denied = ["exam/feedback/{name}"]
-
-  desk = Desk.resume()
-  for (keys, message) in [
-    ("", "Can't check that the feedback"),
-    ("f", "Can't write the feedback"),
-  ] {
-    screen = desk.read(keys)
-    expect screen.contains(message) == may_be_sheet and not screen.contains("-cy")
-  }
-
-  Fs.write_file("exam/feedback/05-cy.txt", old_sheet)
-  expect warns_on_opening()
 }

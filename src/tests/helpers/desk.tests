@@ -41,6 +41,14 @@ pub fn Desk.reopen(edit self) {
   @has_quit = false
 }
 
+// What a new sitting would open with. This one stays open.
+pub fn Desk.frame_on_opening(edit self) -> tui.Frame {
+  with Fs, Disk, FileInfo, FileControl = edit @disk {
+    var sitting = open_sitting(), session = ui.Session.new(@screen_size)
+    session.render((edit provider) => with ui.View = edit provider { sitting.show(exam_folder) })
+  }
+}
+
 fn open_sitting() -> Sitting { Sitting.new(folder.open(exam_folder), exam_folder) }
 
 // The keyboard and the screen
