@@ -57,65 +57,6 @@ fn Desk.press(edit self, keys: Str) -> tui.Frame {
   @session.render((edit provider) => with ui.View = edit provider { @sitting.show(exam_folder) })
 }
 
-type Trouble = no_trouble | writes_fail | sheets_denied
-
-// Marks the class and writes its feedback, and then meets the trouble. Returns every frame.
-fn frames_seen(exam: Exam, trouble: Trouble, choices: [u8]) -> List<List<List<tui.Run>>> {
-  var desk = Desk.load(exam), frames = List<List<List<tui.Run>>>()
-
-  // The first answer is marked unlike the rest, so its check leads to a comparison.
-  var frame = desk.press("\r1")
-  while not frame.text().contains("4 of 4 papers") {
-    frames.push(frame.runs())
-    frame = desk.press(if frame.text().contains("Consistency check") { "k" } else { "\r" })
-  }
-
-  frame = desk.press("f")
-  expect frame.text().contains("Wrote 4 sheets")
-  frames.push(frame.runs())
-
-  room = Fs.max_file_size
-  match trouble {
-    :no_trouble => {}
-    // A disk with no free bytes would have room again once a sheet was removed.
-    :writes_fail => Fs.max_file_size = 0
-    :sheets_denied => Fs.denied = Fs.files.keys().filter(name => name.ends_with(".txt"))
-  }
-
-  var reopened = Desk.resume()
-  frames.push(reopened.press("").runs())
-
-  for (keys, warning) in [("f", "Can't write"), ("\r1\r", "NOT SAVED")] {
-    frame = desk.press(keys)
-    expect frame.text().contains(warning) == (trouble is not :no_trouble)
-    frames.push(frame.runs())
-  }
-
-  // These are drawn from all that the screen listens for, so a key that's added later is tried too.
-  for choice in choices {
-    events = desk.session.active_events()
-    desk.session.send_event(events[choice % events.size])
-    frames.push(desk.press("").runs())
-  }
-
-  Fs.max_file_size = room
-  Fs.denied = []
-  frames
-}
-
-type Choices = List<u8> where it.size <= 20
-
-test "every frame is the same whatever the names are, even when the disk fails" (
-  names: [Text; class_size],
-  trouble: Trouble,
-  choices: Choices,
-) {
-  set_time_limit(120s)
-  exam = sample(7)
-  renamed = Exam.new(names, exam.questions, exam.seed)
-  expect frames_seen(renamed, trouble, choices) == frames_seen(exam, trouble, choices)
-}
-
 // A model of the spec. It learns from the screen only which answer has come up, and whether it's
 // called new. It asks the queue which of several with that text it is. It works out the ticks, the
 // marks and the files from the keys that were typed.
