@@ -25,6 +25,15 @@ test "a question's name may have brackets" {
     == [Section { name: "2(1) (a)", maximum: 3, prompt: "Solve (4)" }]
 }
 
+test "a line that starts with # is a note, even if it looks like a question" {
+  expect parse("Q1 (4)\n#2 (3) Why?\n-1 Vague") == parse("Q1 (4)\n-1 Vague")
+}
+
+test "a rubric with only CR between its lines is read as one line" {
+  expect parse("Q1 (4) Why?\r-1 Vague\rQ2 (3)")
+    == [Section { name: "Q1", maximum: 4, prompt: "Why?\r-1 Vague\rQ2 (3)" }]
+}
+
 test "points are whole numbers that aren't negative" {
   bad = each("1.5", "-1", "two", "", "99999999999999999999")
   expect problem_in("Q1 ({bad}) Why?").starts_with("line 1: expected a question")

@@ -1,9 +1,9 @@
 // What `load` takes, reports and refuses. The two files' formats are tested beside their readers.
 import server/scenarios { CommandResult, read_file, remove_file, run_command, write_file }
 import ./helpers/machine {
-  ann_sheet, dry_run_line, expect_refusal, expect_success, expect_update_refusal, load_and_open,
-  load_command, mark_and_release, marks_path, open_exam, totals_on_sheets, update_command,
-  with_files, write_late,
+  ann_sheet, dry_run_line, expect_refusal, expect_success, expect_update_refusal, has_folder,
+  load_and_open, load_command, mark_and_release, marks_path, open_exam, totals_on_sheets,
+  update_command, with_files, write_late,
 }
 
 test "loading says how many papers and questions there are" with scenarios {
@@ -75,6 +75,17 @@ test "a mistake in a file is reported, and nothing is saved" with scenarios {
   })
 }
 
+test "an empty row above the headings, or text that isn't UTF-8, gets the answers refused"
+    with scenarios {
+  with_files(() => {
+    write_file("answers.csv", ",\nstudent,Q1\nAnn,a\n")
+    expect_refusal(load_command, "no column is called student")
+    write_file("answers.csv", concat(["student,Q1\nZo", [0xeb], ",a\n"]))
+    expect_refusal(load_command, "it isn't UTF-8 text")
+    expect not has_folder("exam")
+  })
+}
+
 test "loading never replaces an exam" with scenarios {
   with_files(() => {
     expect_success(load_command)
@@ -98,6 +109,21 @@ test "an exam isn't loaded beside the feedback of an earlier one" with scenarios
     for name in ["01-ann.txt", "02-bo.txt", "totals.csv"] { remove_file("exam/feedback/{name}") }
     write_file("exam/feedback/mine.txt", "not the program's")
     expect_success(load_command)
+  })
+}
+
+test "a file that may be a renamed sheet stops a load, and one numbered with one digit doesn't"
+    with scenarios {
+  with_files(() => {
+    (name, is_refused) = each(("04-cy copy.txt", true), ("4-cy.txt", false))
+    write_file("exam/feedback/{name}", "mine")
+    if is_refused {
+      expect_refusal(load_command, "holds an earlier exam's feedback")
+    } else {
+      expect_success(load_command)
+    }
+
+    expect read_file("exam/feedback/{name}") == "mine"
   })
 }
 

@@ -1,7 +1,7 @@
 // Ticking, confirming and moving about.
 import ./helpers/actions { Action, keys_of }
 import ./helpers/desk { Desk }
-import ./helpers/samples { class_of, ice_exam }
+import ./helpers/samples { class_of, exam_from, ice_exam }
 
 test "the overview lists the questions and how far they've got" {
   var desk = Desk.load(class_of(2))
@@ -76,6 +76,17 @@ test "a long answer scrolls, and the next one starts at its top" {
   expect not desk.press([:open]).contains("bottom")
   expect desk.press([:page_down, :page_down]).contains("bottom")
   expect desk.press([:confirm]).contains("top")
+}
+
+test "the screen shows four rows of a long prompt, and the sheet has all of it" {
+  prompt = List.filled_by(60, at => "word{at.zero_pad(2)}").join(" ")
+  var desk = Desk.load(exam_from("Q1 (4) {prompt}\n-2 Vague", "student,Q1\nAnn,a\nBo,b\n"))
+  screen = desk.press([:open])
+  rows = screen.lines().filter(line => line.contains("word"))
+  expect rows.size == 4 and rows[3].trim().ends_with("word43 …")
+
+  _ = desk.press([:confirm, :confirm, :write_feedback])
+  expect desk.feedback()["01-ann.txt"].lines().has(prompt)
 }
 
 test "a long rubric leaves room for the answer on a short screen" {

@@ -1,5 +1,6 @@
 // What `f` writes, and how a later change removes the feedback that it puts out of date. The text
 // of a sheet is tested in src/feedback.tests.
+import csv
 import server/scenarios { power_loss, read_file, set_disk_fault, wait, write_file }
 import ./helpers/actions { Action }
 import ./helpers/desk { Desk }
@@ -21,6 +22,33 @@ test "feedback is written only for the papers that are fully marked" with scenar
     news = "Wrote 1 sheet and the totals to exam/feedback. Withheld: 1."
     window.press_and_see([:write_feedback], news)
     expect totals_on_sheets() == ["Total: 2/4"]
+  })
+}
+
+test "two names with the same letters get a sheet each" with scenarios {
+  with_files(answers: "student,Q1\nAnn Lee,first text\nAnn-Lee,second text\n", () => {
+    window = load_and_open()
+    var screen = window.press([:open])
+    for _ in 0..2 {
+      if screen.contains("first text") { window.send([:tick(1)]) }
+      screen = window.press([:confirm])
+    }
+
+    window.press_and_see([:write_feedback], "Wrote 2 sheets")
+    expect read_file("exam/feedback/01-ann-lee.txt") is some(first)
+      and first.starts_with("Ann Lee\nTotal: 2/4\n")
+    expect read_file("exam/feedback/02-ann-lee.txt") is some(second)
+      and second.starts_with("Ann-Lee\nTotal: 4/4\n")
+  })
+}
+
+test "the table's headings are the rubric's, even if they look like a number or a date"
+    with scenarios {
+  with_files("01 (4) A\n1-2 (3) B\n", "student,01,1-2\nAnn,a,b\n", () => {
+    window = load_and_open()
+    window.press_and_see([:open, :confirm, :open, :confirm, :write_feedback], "Wrote 1 sheet")
+    table = read_file(table_path) else panic("it was just written")
+    expect csv.rows(table, ',') == [["student", "01", "1-2", "total"], ["Ann", "4", "3", "7"]]
   })
 }
 

@@ -1,14 +1,14 @@
 // A confirmed mark is never lost in silence, however the sitting ends and whatever happens to the
 // disk or to marks.json.
 import server/scenarios {
-  becomes_true, power_loss, read_file, remove_file, set_disk_fault, wait, write_file,
+  becomes_true, main_host, power_loss, read_file, remove_file, set_disk_fault, wait, write_file,
 }
 import /src/question { Deduction }
 import ./helpers/actions { Action }
 import ./helpers/desk { Desk, marks_file }
 import ./helpers/machine {
-  Window, all_files, expect_refusal, expect_success, feedback_names, load_and_open, load_command,
-  marks_path, open_exam, read_marks, totals_on_sheets, with_files,
+  Window, all_files, expect_refusal, expect_success, feedback_names, has_folder, load_and_open,
+  load_command, marks_path, open_exam, read_marks, totals_on_sheets, with_files,
 }
 import ./helpers/samples { class_with_blanks, older_exam, one_question }
 
@@ -24,6 +24,20 @@ test "q quits, and Ctrl-C isn't a success" with scenarios {
     window = open_exam()
     window.send([:ctrl_c])
     expect window.process.wait_for_exit(5s) == 130
+  })
+}
+
+test "Ctrl-C drops the ticks that weren't confirmed" with scenarios {
+  with_files(() => {
+    first = load_and_open()
+    first.press_and_see([:open, :tick(1)], "Score 2/4")
+    first.send([:ctrl_c])
+    expect first.process.wait_for_exit(5s) == 130
+
+    window = open_exam()
+    expect window.screen().contains("0 of 2 papers")
+    screen = window.press([:open])
+    expect screen.contains("Answer 1 (new)") and not screen.contains("[x]")
   })
 }
 
@@ -174,6 +188,22 @@ test "wherever writing a missing marks file fails, q waits until it would last a
   expect desk.has_quit
   desk.disk.restart(each(0..4))
   expect desk.saved_scores() == [2, 2]
+}
+
+test "an exam whose whole folder has gone can't be saved, and the folder isn't made again"
+    with scenarios {
+  with_files(() => {
+    window = load_and_open()
+    window.press_and_see(mark_both, "2 of 2 papers")
+    remove_file(marks_path)
+    main_host().edit_disk(disk => _ = disk.folders.swap_remove("exam"))
+    expect not has_folder("exam")
+
+    window.press_and_see([:quit], "NOT SAVED")
+    expect window.process.wait_for_exit(5s) is none
+    expect_ctrl_c_to_fail(window)
+    expect not has_folder("exam")
+  })
 }
 
 // A marks file that's replaced

@@ -5,8 +5,8 @@ import server/scenarios {
 import ./helpers/actions { Action }
 import ./helpers/machine {
   Window, all_files, ann_sheet, bo_sheet, dry_run_line, expect_success, expect_update_refusal,
-  feedback_names, load_and_open, load_command, marks_path, open_exam, table_path, totals_in_table,
-  update_command, with_files, write_late,
+  feedback_names, has_folder, load_and_open, load_command, marks_path, open_exam, table_path,
+  totals_in_table, update_command, with_files, write_late,
 }
 import ./helpers/screens { words_on }
 
@@ -137,6 +137,15 @@ test "an answer is replaced only with --replace, and without it nothing is added
   })
 }
 
+test "a name matches in another case, but not with other spaces inside it" with scenarios {
+  with_files(answers: "student,Q1\nGroß,\nAnn Lee,a\n", () => {
+    expect_success(load_command)
+    write_late("student,Q1\nGross,x\nAnn{each("  ", "\u{a0}")}Lee,a\n")
+    counts = "Added: 1. Filled in: 1. Replaced: 0. Feedback files removed: 0."
+    expect_update("", ["line 2, Q1: filled in", "line 3: new paper", counts])
+  })
+}
+
 test "a second look stays first after an update, until its answer is replaced" with scenarios {
   with_released_exam(() => {
     first = open_exam()
@@ -237,7 +246,7 @@ test "an update of an open, missing or damaged exam, or from a bad file, changes
     window.quit()
 
     expect_update_refusal("update lost late.csv", "can't open the exam")
-    expect not main_host().edit_disk(disk => disk.is_folder("lost"))
+    expect not has_folder("lost")
     expect_update_refusal("update exam lost.csv", "lost.csv: no such file")
     write_late("student,Q1\nCy,ice #C\n")
     expect_update_refusal(update_command, "late.csv: no column is called Q2")

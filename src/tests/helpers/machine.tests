@@ -99,6 +99,8 @@ pub fn Window.quit(self) {
 
 pub fn all_files() -> Map<Text, List<u8>> { main_host().edit_disk(disk => copy disk.files) }
 
+pub fn has_folder(path: Str) -> Bool { main_host().edit_disk(disk => disk.is_folder(path)) }
+
 pub fn read_marks() -> Text { read_file(marks_path) else panic("there's no marks file") }
 
 pub fn feedback_names() -> List<Text> {
