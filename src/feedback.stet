@@ -1,13 +1,8 @@
 // What's released: a sheet for each student whose paper is fully marked, and a table of totals.
 import csv
-import unicode
 import ./exam { Exam, Grade, Outcome }
+import ./file_names { paper_in, sheet_name, table_name }
 import ./question { Points, Question }
-
-// This leaves room for the rest of a file's name within the usual 255 bytes.
-const max_slug_bytes = 100
-
-const table_name = "totals.csv"
 
 pub data File { name: Text, text: Text }
 
@@ -44,65 +39,12 @@ pub fn withheld_names(exam: Exam) -> List<Text> {
   names
 }
 
-// Whether some exam's sheet or table could have this name.
-pub fn is_feedback_name(name: Str) -> Bool {
-  (number, rest) = name.cut('-')
-  is_numbered = number.size >= 2 and number.parse_digits(10) is not none and rest is not none
-  name == table_name or (is_numbered and name.ends_with(".txt"))
-}
-
 // Those of these names that a sheet could have, but that no paper of this exam does.
 pub fn stray_names(exam: Exam, names: Set<Text>) -> List<Text> {
   names.keys().filter(name => {
     paper = paper_in(name) else return false
     paper >= exam.paper_count() or name != sheet_name(paper, exam.outcome(paper).student)
   })
-}
-
-// Whether a file opens with a student's name and a total, and is called just what that student's
-// sheet would be under some number.
-pub fn is_sheet(name: Str, contents: [u8]) -> Bool {
-  paper_in(name) is some(paper)
-    and student_in(contents) is some(student)
-    and name == sheet_name(paper, student)
-}
-
-// Returns none unless some student's sheet would have exactly this name.
-fn paper_in(name: Str) -> Size? {
-  (number, rest) = name.cut('-')
-  paper = try Size.of((try number.parse_digits(10)) - 1)
-  slug = try (try rest).strip_suffix(".txt")
-  if name == sheet_name(paper, slug) { paper } else { none }
-}
-
-// Returns none unless the file opens as a sheet does. An editor may have changed its line endings.
-fn student_in(contents: [u8]) -> Str? {
-  (above, some(below)) = contents.cut_bytes("\nTotal: ") else return none
-  student = (try above.utf8()).trim_suffix("\r")
-  if student.is_empty() or student != unicode.trim(student) { return none }
-
-  lines = below.split('\n')
-  if not is_score(try lines.first()) { return none }
-
-  // A name can have line breaks, but so has an underlined title, so ask for a question too.
-  if student.has('\n') and not is_score((try lines.get(2)).cut_last(' ').1 else []) { return none }
-  student
-}
-
-fn is_score(text: [u8]) -> Bool {
-  parts = text.trim_end().split('/').list()
-  parts.size == 2 and parts.all(part => not part.is_empty() and part.all(byte => byte.is_digit()))
-}
-
-// The number keeps apart two names that have the same letters.
-fn sheet_name(paper: Size, student: Str) -> Text {
-  var letters = ""
-  for char in unicode.lower(student).chars {
-    letters.push_char(if unicode.is_letter(char) or char.is_digit() { char } else { ' ' })
-  }
-
-  slug = letters.first_bytes(max_slug_bytes).words().list().join("-")
-  "{(paper + 1).zero_pad(2)}-{slug}.txt"
 }
 
 // Returns none while the paper's grade is withheld.

@@ -4,6 +4,8 @@ import file_details
 import io
 import ./exam { Exam }
 import ./feedback
+import ./file_names
+import ./old_sheet
 
 fn marks_file(folder: Path) -> Path { "{folder}/marks.json" }
 
@@ -15,7 +17,7 @@ fn feedback_folder(folder: Path) -> Path { "{folder}/feedback" }
 pub fn create(folder: Path, exam: Exam) {
   sheets = feedback_folder(folder)
   has_feedback =
-    names_in(sheets) is some(names) and names.any(name => feedback.is_feedback_name(name))
+    names_in(sheets) is some(names) and names.any(name => file_names.looks_like_feedback(name))
   if has_feedback and not io.exists(marks_file(folder)) { fail io.error(sheets, :not_empty) }
 
   io.make_folders(folder)
@@ -128,7 +130,7 @@ fn holds_sheet(sheets: Path, name: Str) -> Bool {
   {
     file_details.metadata(file, follow: false) is some(found)
       and found.kind is :file
-      and feedback.is_sheet(name, io.read(file))
+      and old_sheet.is_sheet(name, io.read(file))
   } catch e {
     fail without_name(e, sheets)
   }
