@@ -6,7 +6,8 @@ limits src/main.stet
   may edit $1
   // Names and totals go into the feedback, and never onto the screen.
   only src/feedback may use src/exam.Exam.outcome
-  only src/folder may use src/feedback.stet, src/exam.Exam.encode
+  only src/folder, src/wrong_feedback may use src/feedback.stet
+  only src/folder may use src/wrong_feedback.stet, src/exam.Exam.encode
   only src/main, src/sitting may use src/folder.stet
   // Only the update command can look a name up, or change what the class wrote.
   only src/update may use src/exam.Exam.rows_of, src/exam.Exam.correct, src/exam.Exam.add_papers

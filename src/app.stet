@@ -38,17 +38,17 @@ pub type App {
   // How many feedback files the latest save has removed, over all of its tries.
   pub removed_count: Size = 0,
   // Some feedback didn't match the marks when the exam was opened, and hasn't been replaced since.
-  pub has_stale_feedback: Bool = false,
+  pub has_wrong_feedback: Bool = false,
 }
   // Whatever the teacher does, key 0 is "No credit" and costs the question's maximum.
   claim every part in @exam.questions { part.offers_no_credit() }
 
 // The exam never changes without a new revision, which is what gets it saved. Only a save may take
-// down the warning that one has failed, and only a release the one about stale feedback.
+// down the warning that one has failed, and only a release the one about wrong feedback.
 pub spec fn App.follows(self, earlier: App) -> Bool {
   @revision >= earlier.revision
     and @save_error == earlier.save_error
-    and @has_stale_feedback == earlier.has_stale_feedback
+    and @has_wrong_feedback == earlier.has_wrong_feedback
     and if @revision == earlier.revision { identical(@exam, earlier.exam) }
 }
 

@@ -1,7 +1,7 @@
 // What's released: a sheet for each student whose paper is fully marked, and a table of totals.
 import csv
 import ./exam { Exam, Grade, Outcome }
-import ./file_names { paper_in, sheet_name, table_name }
+import ./file_names { sheet_name, table_name }
 import ./question { Points, Question }
 
 pub data File { name: Text, text: Text }
@@ -37,14 +37,6 @@ pub fn withheld_names(exam: Exam) -> List<Text> {
 
   if exam.finished_count() == 0 { names.push(table_name) }
   names
-}
-
-// Those of these names that a sheet could have, but that no paper of this exam does.
-pub fn stray_names(exam: Exam, names: Set<Text>) -> List<Text> {
-  names.keys().filter(name => {
-    paper = paper_in(name) else return false
-    paper >= exam.paper_count() or name != sheet_name(paper, exam.outcome(paper).student)
-  })
 }
 
 // Returns none while the paper's grade is withheld.

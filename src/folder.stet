@@ -6,6 +6,7 @@ import ./exam { Exam }
 import ./feedback
 import ./file_names
 import ./old_sheet
+import ./wrong_feedback { Step }
 
 fn marks_file(folder: Path) -> Path { "{folder}/marks.json" }
 
@@ -66,16 +67,16 @@ fn refuse_if_replaced(folder: Path, edit expected: Expected) {
 // first, so that even a crash leaves none that disagrees with the saved marks. Each is added to
 // `removed`, even if the save then fails.
 pub fn save(folder: Path, was: Exam, now: Exam, edit expected: Expected, edit removed: Size) {
-  claim before withdraw(_, _, _, _) { refuse_if_replaced returned _ }
-  claim before io.save(_, contents) { withdraw returned _ and contents == now.encode().bytes }
+  claim before remove_wrong(_, _, _, _) { refuse_if_replaced returned _ }
+  claim before io.save(_, contents) { remove_wrong returned _ and contents == now.encode().bytes }
   claim if succeeds {
     any io.save(_, contents) returned _ { contents == now.encode().bytes }
   }
 
-  claim never uses files except [files.read, withdraw, io.save]
+  claim never uses files except [files.read, remove_wrong, io.save]
 
   refuse_if_replaced(folder, edit expected)
-  withdraw(feedback_folder(folder), was, now, edit removed)
+  remove_wrong(feedback_folder(folder), was, now, edit removed)
   expected.tried = now.encode().into_bytes()
   io.save(marks_file(folder), expected.tried)
   expected.seen = expected.tried
@@ -89,104 +90,41 @@ pub fn sync(folder: Path) {
   io.sync(folder)
 }
 
-// Returns none if there's no such folder.
-fn names_in(sheets: Path) -> Set<Text>? {
-  names = io.list_names(sheets) catch io.Error { reason: :missing | :not_folder, .. } {
-    return none
-  }
-
-  Set.of(names)
-}
-
-fn withdraw(sheets: Path, was: Exam, now: Exam, edit removed: Size) {
-  present = names_in(sheets) else return
-  remove_files(sheets, outdated_names(present, was, now), edit removed)
-}
-
-fn outdated_names(present: Set<Text>, was: Exam, now: Exam) -> List<Text> {
-  current = Set.of(feedback.files(now))
-  stale = feedback.files(was).filter(file => present.has(file.name) and not current.has(file))
-  stale.map(file => file.name)
-}
+// The feedback
 
 // How many feedback files `save` would remove.
-pub fn outdated_count(folder: Path, was: Exam, now: Exam) -> Size {
+pub fn removal_count(folder: Path, was: Exam, now: Exam) -> Size {
   present = names_in(feedback_folder(folder)) else return 0
-  outdated_names(present, was, now).size
+  wrong_feedback.after_change(present, was, now).size
 }
 
-// If marks.json was restored, there can be a sheet for a paper that's withheld, or for one that the
-// exam no longer has.
-fn withdraw_leftovers(sheets: Path, exam: Exam, edit removed: Size) {
+fn remove_wrong(sheets: Path, was: Exam, now: Exam, edit removed: Size) {
   present = names_in(sheets) else return
-  withheld = feedback.withheld_names(exam).filter(name => present.has(name))
-  strays = feedback.stray_names(exam, present).filter(name => holds_sheet(sheets, name))
-  remove_files(sheets, withheld + strays, edit removed)
-}
-
-// The program writes only plain files, so a link, a folder or a pipe is the teacher's own.
-fn holds_sheet(sheets: Path, name: Str) -> Bool {
-  file: Path = "{sheets}/{name}"
-  {
-    file_details.metadata(file, follow: false) is some(found)
-      and found.kind is :file
-      and old_sheet.is_sheet(name, io.read(file))
-  } catch e {
-    fail without_name(e, sheets)
-  }
-}
-
-fn remove_files(sheets: Path, names: [Text], edit removed: Size) {
-  for name in names {
-    io.remove("{sheets}/{name}", durable: false) catch e { fail without_name(e, sheets) }
-    removed += 1
-  }
-
-  // This is needed even if nothing is left to remove, since an earlier try may have failed here.
-  io.sync(sheets)
+  remove_files(sheets, wrong_feedback.after_change(present, was, now), edit removed)
 }
 
 // Whether `release` would change or remove a file that's there. A file that can't be read makes it
 // fail, unless another has settled the answer.
-pub fn has_stale_feedback(folder: Path, exam: Exam) -> Bool {
+pub fn has_wrong_feedback(folder: Path, exam: Exam) -> Bool {
   sheets = feedback_folder(folder)
   present = names_in(sheets) else return false
-  if feedback.withheld_names(exam).any(name => present.has(name)) { return true }
 
   var unread: io.Error? = none
-  for file in feedback.files(exam) {
-    if not present.has(file.name) { continue }
-    is_stale = differs("{sheets}/{file.name}", file.text) catch e {
-      unread = without_name(e, sheets)
-      continue
-    }
-
-    if is_stale { return true }
-  }
-
-  for name in feedback.stray_names(exam, present) {
-    is_stale = holds_sheet(sheets, name) catch e {
+  for step in wrong_feedback.steps_to_mend(present, exam) {
+    is_wrong = finds_wrong_file(sheets, present, step) catch e {
       unread = e
       continue
     }
 
-    if is_stale { return true }
+    if is_wrong { return true }
   }
 
   if unread is some(failure) { fail failure }
   false
 }
 
-fn differs(file: Path, text: Str) -> Bool {
-  found = io.read(file, max_bytes: text.size) catch io.Error { reason: :too_large, .. } {
-    return true
-  }
-
-  found != text.bytes
-}
-
-// Pass only the exam that's saved. It writes nothing unless a paper is fully marked. Each old
-// file that it removes is added to `removed`, even if it then fails.
+// Pass only the exam that's saved. Each file that it removes is added to `removed`, even if it then
+// fails.
 pub fn release(folder: Path, exam: Exam, edit expected: Expected, edit removed: Size) {
   claim before io.remove(_, _) { refuse_if_replaced returned _ }
   claim before io.save(_, _) { refuse_if_replaced returned _ }
@@ -198,13 +136,74 @@ pub fn release(folder: Path, exam: Exam, edit expected: Expected, edit removed: 
 
   refuse_if_replaced(folder, edit expected)
   sheets = feedback_folder(folder)
-  withdraw_leftovers(sheets, exam, edit removed)
-  if exam.finished_count() == 0 { return }
+  listing = names_in(sheets)
+  present = listing else Set<Text>()
 
-  io.make_folders(sheets)
-  for file in feedback.files(exam) {
+  // It settles what to remove before it changes anything, since a file may not be readable.
+  var to_remove = List<Text>(), to_write = List<feedback.File>()
+  for step in take wrong_feedback.steps_to_mend(present, exam) {
+    match step {
+      :write(file) => to_write.push(file)
+      :remove_withheld(name) | :remove_if_old_sheet(name) => if finds_wrong_file(
+        sheets, present, step,
+      ) {
+        to_remove.push(name)
+      }
+    }
+  }
+
+  if listing is not none { remove_files(sheets, to_remove, edit removed) }
+  if not to_write.is_empty() { io.make_folders(sheets) }
+  for file in to_write {
     io.save("{sheets}/{file.name}", file.text) catch e { fail without_name(e, sheets) }
   }
+}
+
+// Whether the step would change or remove a file that's there.
+fn finds_wrong_file(sheets: Path, present: Set<Text>, step: Step) -> Bool {
+  {
+    match step {
+      :remove_withheld(_) => true
+      :write(file) => present.has(file.name) and differs("{sheets}/{file.name}", file.text)
+      :remove_if_old_sheet(name) => holds_sheet("{sheets}/{name}", name)
+    }
+  } catch e {
+    fail without_name(e, sheets)
+  }
+}
+
+fn differs(file: Path, text: Str) -> Bool {
+  found = io.read(file, max_bytes: text.size) catch io.Error { reason: :too_large, .. } {
+    return true
+  }
+
+  found != text.bytes
+}
+
+// The program writes only plain files, so a link, a folder or a pipe is the teacher's own.
+fn holds_sheet(file: Path, name: Str) -> Bool {
+  file_details.metadata(file, follow: false) is some(found)
+    and found.kind is :file
+    and old_sheet.is_sheet(name, io.read(file))
+}
+
+// Returns none if there's no such folder.
+fn names_in(sheets: Path) -> Set<Text>? {
+  names = io.list_names(sheets) catch io.Error { reason: :missing | :not_folder, .. } {
+    return none
+  }
+
+  Set.of(names)
+}
+
+fn remove_files(sheets: Path, names: [Text], edit removed: Size) {
+  for name in names {
+    io.remove("{sheets}/{name}", durable: false) catch e { fail without_name(e, sheets) }
+    removed += 1
+  }
+
+  // This is needed even if nothing is left to remove, since an earlier try may have failed here.
+  io.sync(sheets)
 }
 
 // A failure is shown on the screen, and a sheet's file is named after its student.

@@ -128,7 +128,7 @@ fn save_update(
   }
 
   if is_dry_run {
-    removed = folder.outdated_count(place, opened.exam, merged.exam)
+    removed = folder.removal_count(place, opened.exam, merged.exam)
   } else {
     folder.save(place, opened.exam, merged.exam, edit opened.expected, edit removed)
   }

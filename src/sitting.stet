@@ -28,7 +28,7 @@ pub fn Sitting.new(opened: folder.Opened, place: Path) -> Sitting {
   claim never uses files except [files.read]
 
   var state = App.new(opened.exam)
-  state.has_stale_feedback = folder.has_stale_feedback(place, opened.exam) catch e {
+  state.has_wrong_feedback = folder.has_wrong_feedback(place, opened.exam) catch e {
     state.notice = "Can't check that the feedback matches the marks: {e.unquoted()}"
     false
   }
@@ -42,7 +42,7 @@ pub fn Sitting.show(edit self, place: Path) {
   claim if (old self).is_saved_or_warning() { @is_saved_or_warning() }
   claim identical(@saved, old @saved)
     or any folder.save(_, _, now, _, _) returned _ { identical(now, @saved) }
-  claim if old @app.has_stale_feedback { @app.has_stale_feedback or folder.release returned _ }
+  claim if old @app.has_wrong_feedback { @app.has_wrong_feedback or folder.release returned _ }
   claim before ui.quit() { last Sitting.save returned _ }
 
   view.show(edit @app)
@@ -77,7 +77,7 @@ fn Sitting.release(edit self, place: Path, edit removed: Size) -> Text {
 
   @save(place)
   folder.release(place, @saved, edit @expected, edit removed)
-  @app.has_stale_feedback = false
+  @app.has_wrong_feedback = false
 
   finished = @saved.finished_count()
   if finished == 0 {

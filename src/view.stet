@@ -66,7 +66,7 @@ fn overview(edit app: App) {
 
   ui.label("Mark by the Rubric", style: bold)
   ui.label("{app.exam.finished_count()} of {app.exam.paper_count()} papers are fully marked.")
-  if app.has_stale_feedback {
+  if app.has_wrong_feedback {
     ui.text("Some feedback doesn't match the marks. Press f to replace it.", style: alarm)
   }
 
