@@ -1,5 +1,8 @@
 # Notes
 
+## Open questions
+- Should `f` remove the old sheet of a student whose name has a line that starts "Total: "? It reads a sheet's name only as far as the first such line, so it takes that sheet for a file of my own, and leaves it without a warning.
+
 ## Rules that must always hold
 1. Answers to one question with the same deductions get the same whole-number score, between zero and the maximum, whenever they were marked.
 2. Splitting a deduction sends back exactly the answers that carried it, key 0 included, and they keep their other deductions.

@@ -362,9 +362,18 @@ test "whichever class was released before, f leaves only current sheets and her 
   var wanted = feedback_in_new_folder(later)
 
   var desk = Desk.load(class_named(classes[0], 4 - marked[0]))
-  for name, text in files_like(feedback_after_release(edit desk)) {
+  released = feedback_after_release(edit desk)
+  for name, text in files_like(released) {
     desk.disk.write_file("exam/feedback/{name}", text)
     wanted[name] = text
+  }
+
+  // A sheet whose student's name has a line that starts "Total: " is no old sheet, so it goes only
+  // if a paper of the later class has its file name.
+  claimed = feedback_in_new_folder(class_named(classes[1], later.paper_count()))
+  for name, text in released {
+    is_unrecognized = name != "totals.csv" and text.count("\nTotal: ") > 1
+    if is_unrecognized and not claimed.has(name) { wanted[name] = text }
   }
 
   if has_lost_table { desk.remove_file("exam/feedback/totals.csv") }
@@ -379,6 +388,13 @@ test "whichever class was released before, f leaves only current sheets and her 
   expect has_warning == not desk.lost_from(before).is_empty()
   expect removals_on(screen) == before.count((name, _) => not wanted.has(name))
   expect not screen.contains(mismatch_warning) and not warns_on_opening(edit desk)
+}
+
+test "the sheet of a student whose name has a line like a total's is taken for a file of her own" {
+  var desk = Desk.load(class_named([:other("a\nTotal: a")], 2))
+  sheet = feedback_after_release(edit desk)["01-a-total-a.txt"]
+  desk.write_file(marks_file, class_named([], 0).encode())
+  expect feedback_after_release(edit desk) == Map.of_pairs([(Text("01-a-total-a.txt"), sheet)])
 }
 
 const old_sheet = "Cy\nTotal: 4/4\n"
