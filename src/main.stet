@@ -11,6 +11,7 @@ import extra/term_ui as ui
 import ./answers_file
 import ./exam
 import ./folder
+import ./removals
 import ./rubric_file
 import ./sitting { Sitting }
 import ./update
@@ -104,7 +105,7 @@ fn update_exam(place: Path, answers: Path, options: UpdateOptions) {
 
   var removed: Size = 0
   save_update(place, edit opened, merged, options.is_dry_run, edit removed) catch e {
-    report_removals(removed, "that the update would put out of date")
+    report_removals(:failed_update, removed)
     fail Failure { message: "can't save the update: {e.unquoted()}" }
   }
 
@@ -203,19 +204,16 @@ fn mark(place: Path) -> ui.Ending {
 
 // A save may have failed or been cut short by a signal, or its file may since have gone.
 fn save_at_end(edit current: Sitting, place: Path) {
-  why = "that the latest marks put out of date"
   current.save(place) catch e {
-    report_removals(current.removed_count(), why)
+    report_removals(:last_save, current.removed_count())
     fail Failure { message: "the latest marks weren't saved: {e.unquoted()}" }
   }
 
-  report_removals(current.removed_count(), why)
+  report_removals(:last_save, current.removed_count())
 }
 
-fn report_removals(count: Size, why: Str) {
-  if count == 0 { return }
-  files = count.with_noun("feedback file", "feedback files")
-  io.print_error("rubric: removed {files} {why}")
+fn report_removals(cause: removals.Cause, count: Size) {
+  if removals.message(cause, count) is some(message) { io.print_error("rubric: {message}") }
 }
 
 fn run(command: Command) -> u8 {

@@ -3,6 +3,7 @@ import extra/term_ui as ui
 import ./app { App }
 import ./exam { Exam }
 import ./folder
+import ./removals
 import ./view
 
 const retry_interval = 2s
@@ -55,21 +56,35 @@ pub fn Sitting.show(edit self, place: Path) {
 
   if is_quit_wanted and @app.try_to_quit() { ui.quit() }
 
-  if replace(edit @app.is_release_wanted, false) {
-    var removed: Size = 0
-    @app.notice = @release(place, edit removed) catch e {
-      "Can't write the feedback: {e.unquoted()}"
-    }
-
-    if removed > 0 {
-      files = removed.with_noun("old file", "old files")
-      @app.notice = "{@app.notice.trim_suffix(".")}. Removed {files}."
-    }
-  }
+  if replace(edit @app.is_release_wanted, false) { @app.notice = @write_feedback(place) }
 }
 
 // Returns what to tell the teacher.
-fn Sitting.release(edit self, place: Path, edit removed: Size) -> Text {
+fn Sitting.write_feedback(edit self, place: Path) -> Text {
+  var removed: Size = 0
+  @release(place, edit removed) catch e {
+    failure = "Can't write the feedback: {e.unquoted()}"
+    removal = removals.message(:release, removed) else return failure
+    return "{failure}. {removal}"
+  }
+
+  summary = release_summary(@saved, place)
+  removal = removals.message(:release, removed) else return summary
+  "{summary} {removal}"
+}
+
+fn release_summary(exam: Exam, place: Path) -> Text {
+  finished = exam.finished_count()
+  if finished == 0 {
+    return "No paper is fully marked yet, so there's no feedback to write."
+  }
+
+  sheets = finished.with_noun("sheet", "sheets")
+  withheld = exam.paper_count() - finished
+  "Wrote {sheets} and the totals to {place.display()}/feedback. Withheld: {withheld}."
+}
+
+fn Sitting.release(edit self, place: Path, edit removed: Size) {
   // What's released is the marks as they stand, and only once they've been saved.
   claim before folder.release(_, exam, _, _) {
     identical(exam, old @app.exam) and Sitting.save returned _
@@ -78,15 +93,6 @@ fn Sitting.release(edit self, place: Path, edit removed: Size) -> Text {
   @save(place)
   folder.release(place, @saved, edit @expected, edit removed)
   @app.has_wrong_feedback = false
-
-  finished = @saved.finished_count()
-  if finished == 0 {
-    return "No paper is fully marked yet, so there's no feedback to write."
-  }
-
-  sheets = finished.with_noun("sheet", "sheets")
-  withheld = @saved.paper_count() - finished
-  "Wrote {sheets} and the totals to {place.display()}/feedback. Withheld: {withheld}."
 }
 
 // Makes sure that marks.json holds the marks as they stand, or else puts up the warning. Even with

@@ -5,6 +5,7 @@ import ./app { App }
 import ./exam { Exam }
 import ./form_view
 import ./question { Question }
+import ./removals
 
 const bold = Style { bold: true }
 const dim = Style { dim: true }
@@ -48,9 +49,7 @@ fn footer(edit app: App, help: Str) {
 }
 
 fn news(app: App) -> Text {
-  if app.removed_count == 0 { return app.notice }
-  files = app.removed_count.with_noun("feedback file", "feedback files")
-  removal = "Removed {files} that this put out of date. To write again, press f in the overview."
+  removal = removals.message(:change, app.removed_count) else return app.notice
   "{app.notice} {removal}".trim()
 }
 

@@ -193,6 +193,24 @@ test "no total outlasts a release after marks.json is restored to before any pap
   })
 }
 
+test "f says how many files it removed after its own news, whether it succeeds or fails" {
+  var desk = released_desk(["one", "two"])
+  var restored = one_question(["one", "two"])
+  restored.apply(0, :mark(0, Set()))
+  desk.write_file(marks_file, restored.encode())
+  desk.reopen()
+
+  is_full = each(false, true)
+  if is_full { desk.disk.max_file_size = 0 }
+  news = if is_full {
+    "Can't write the feedback: a file in exam/feedback: it's too large"
+  } else {
+    "Wrote 1 sheet and the totals to exam/feedback. Withheld: 1"
+  }
+
+  expect words_on(desk.press([:write_feedback])).contains("{news}. Removed 1 old file. ↑↓")
+}
+
 // Each is how many changes the disk allows before it fails one.
 type Failures = List<Small> where it.size <= 3
 
