@@ -30,25 +30,15 @@ pub type App {
   pub form: Form? = none,
   // Why the form was last refused.
   pub readonly form_problem: Text = "",
-  pub is_release_wanted: Bool = false,
-  pub is_quit_wanted: Bool = false,
-  pub notice: Text = "",
-  // Why the marks as they stand aren't on the disk.
-  pub save_error: Text? = none,
-  // How many feedback files the latest save has removed, over all of its tries.
-  pub removed_count: Size = 0,
-  // Some feedback didn't match the marks when the exam was opened, and hasn't been replaced since.
-  pub has_wrong_feedback: Bool = false,
+  // What she's told until her next key.
+  pub readonly notice: Text = "",
 }
   // Whatever the teacher does, key 0 is "No credit" and costs the question's maximum.
   claim every part in @exam.questions { part.offers_no_credit() }
 
-// The exam never changes without a new revision, which is what gets it saved. Only a save may take
-// down the warning that one has failed, and only a release the one about wrong feedback.
+// The exam never changes without a new revision, which is what gets it saved.
 pub spec fn App.follows(self, earlier: App) -> Bool {
   @revision >= earlier.revision
-    and @save_error == earlier.save_error
-    and @has_wrong_feedback == earlier.has_wrong_feedback
     and if @revision == earlier.revision { identical(@exam, earlier.exam) }
 }
 
@@ -64,11 +54,9 @@ pub fn App.new(take exam: Exam) -> App {
   app
 }
 
-// A notice lasts until the next key. So does the news of removed files, once the save has worked.
-pub fn App.clear_news(edit self) {
-  @notice.clear()
-  if @save_error is none { @removed_count = 0 }
-}
+pub fn App.notify(edit self, take notice: Text) { @notice = notice }
+
+pub fn App.clear_notice(edit self) { @notice.clear() }
 
 pub fn App.question(self) -> read Question { @exam.questions[@number] }
 
@@ -168,19 +156,12 @@ spec fn App.shows_opening_ticks(self) -> Bool {
   }
 }
 
+pub fn App.can_leave(self) -> Bool { @screen is :overview or not @has_unconfirmed_ticks() }
+
 // Returns false, and says why, if leaving this answer would lose something.
-fn App.try_to_leave(edit self) -> Bool {
-  if @screen is :overview or not @has_unconfirmed_ticks() { return true }
+pub fn App.try_to_leave(edit self) -> Bool {
+  if @can_leave() { return true }
   @notice = "Press Enter to keep these deductions, or Esc to drop them."
-  false
-}
-
-// The sitting then saves, and calls `try_to_quit`, which puts a failed save before any ticks.
-pub fn App.ask_to_quit(edit self) { @is_quit_wanted = @save_error is not none or @try_to_leave() }
-
-pub fn App.try_to_quit(edit self) -> Bool {
-  if @save_error is none { return @try_to_leave() }
-  @notice = "Quitting now would lose marks. Ctrl-C quits anyway."
   false
 }
 

@@ -16,40 +16,57 @@ const warning = Style { color: :yellow, bold: true }
 // deductions that come after the last of them.
 const deduction_keys = "0123456789ABCDEFGHIJKLMNOPQRSTUVWXYZ"
 
+// What the screen says about the exam's folder. The sitting keeps it, and the view only reads it.
+pub data FolderStatus {
+  // Why the marks as they stand aren't on the disk.
+  save_error: Text? = none,
+  // How many feedback files the latest save has removed, over all of its tries.
+  removed_count: Size = 0,
+  // Some feedback didn't match the marks when the exam was opened, and hasn't been replaced since.
+  has_wrong_feedback: Bool = false,
+}
+
+// What a key asks for that needs the disk, and so is left to the sitting.
+pub type Request = write_feedback | quit
+
 // This runs again after every key or timer, so change the state only inside a handler.
-pub fn show(edit app: App) {
+pub fn show(edit app: App, status: FolderStatus) -> Request? {
   claim app.follows(old app)
   claim never uses Exam.outcome
   claim never uses Exam.encode
   claim never uses files
 
   ui.intercept_keys(_ => {
-    app.clear_news()
+    app.clear_notice()
     false
   })
 
+  var request: Request? = none
   ui.column(height: :fill, padding: (1, 0), () => {
     match app.screen {
-      :overview => overview(edit app)
-      :marking => ui.with_size((_, rows) => marking(edit app, rows))
-      :comparing(_) => comparison(edit app)
+      :overview => request = overview(edit app, status)
+      :marking => ui.with_size((_, rows) => request = marking(edit app, status, rows))
+      :comparing(_) => comparison(edit app, status)
     }
 
-    if app.save_error is some(reason) { ui.text("NOT SAVED, still trying: {reason}", style: alarm) }
+    if status.save_error is some(reason) {
+      ui.text("NOT SAVED, still trying: {reason}", style: alarm)
+    }
   })
 
   form_view.show(edit app)
+  request
 }
 
-fn footer(edit app: App, help: Str) {
+fn footer(edit app: App, status: FolderStatus, help: Str) -> Request? {
   if ui.is_pressed(:backspace) { app.go_back() }
-  if ui.is_pressed(:char('q')) { app.ask_to_quit() }
-  ui.text(news(app), style: warning)
+  ui.text(news(app, status), style: warning)
   ui.text(help, style: dim)
+  if ui.is_pressed(:char('q')) { :quit } else { none }
 }
 
-fn news(app: App) -> Text {
-  removal = removals.message(:change, app.removed_count) else return app.notice
+fn news(app: App, status: FolderStatus) -> Text {
+  removal = removals.message(:change, status.removed_count) else return app.notice
   "{app.notice} {removal}".trim()
 }
 
@@ -60,12 +77,12 @@ const overview_columns = [
   ui.TableColumn { title: "Checks agreed", width: :fixed(14), align: :right },
 ]
 
-fn overview(edit app: App) {
+fn overview(edit app: App, status: FolderStatus) -> Request? {
   claim app.follows(old app)
 
   ui.label("Mark by the Rubric", style: bold)
   ui.label("{app.exam.finished_count()} of {app.exam.paper_count()} papers are fully marked.")
-  if app.has_wrong_feedback {
+  if status.has_wrong_feedback {
     ui.text("Some feedback doesn't match the marks. Press f to replace it.", style: alarm)
   }
 
@@ -82,8 +99,9 @@ fn overview(edit app: App) {
   })
 
   if ui.is_pressed(:enter) { app.open_question() }
-  if ui.is_pressed(:char('f')) { app.is_release_wanted = true }
-  footer(edit app, "↑↓ choose  Enter mark  f write feedback  Backspace last answer  q quit")
+  help = "↑↓ choose  Enter mark  f write feedback  Backspace last answer  q quit"
+  request = footer(edit app, status, help)
+  if ui.is_pressed(:char('f')) { :write_feedback } else { request }
 }
 
 // Only the checks that are over are counted, so that those to come stay a surprise.
@@ -103,7 +121,7 @@ fn overview_cell(part: Question, column: Size) -> Text {
   }
 }
 
-fn marking(edit app: App, rows: Size) {
+fn marking(edit app: App, status: FolderStatus, rows: Size) -> Request? {
   claim app.follows(old app)
 
   answer_panel(app)
@@ -136,6 +154,7 @@ fn marking(edit app: App, rows: Size) {
 
   footer(
     edit app,
+    status,
     "0-9 or Space tick  Enter confirm  ↑↓ choose  r reprice  s split  n new\n←→ browse  Backspace last answer  Esc overview  q quit",
   )
 }
@@ -208,7 +227,7 @@ fn deduction_row(part: Question, id: Size, is_ticked: Bool) {
 }
 
 // The choice takes letters, so that a digit or an Enter typed ahead can't make it.
-fn comparison(edit app: App) {
+fn comparison(edit app: App, status: FolderStatus) {
   claim app.follows(old app)
 
   answer_panel(app)
@@ -218,7 +237,7 @@ fn comparison(edit app: App) {
     mark_panel("Second", app.question(), app.ticked)
   })
 
-  if app.removed_count > 0 { ui.text(news(app), style: warning) }
+  if status.removed_count > 0 { ui.text(news(app, status), style: warning) }
   ui.text("k keep the first mark  u use the second", style: dim)
   if ui.is_pressed(:char('k')) { app.keep_first_mark() }
   if ui.is_pressed(:char('u')) { app.use_second_mark() }

@@ -109,6 +109,18 @@ test "a full disk is reported, and the mark is saved once there's room" with sce
   })
 }
 
+test "q tells of unsaved marks before unconfirmed ticks, and saves them if it now can" {
+  var desk = Desk.load(one_question(["one", "two"]))
+  room = replace(edit desk.disk.max_file_size, 0)
+  _ = desk.press(mark_one)
+  expect desk.press([:tick(1), :quit]).contains("Quitting now would lose marks")
+
+  desk.disk.max_file_size = room
+  screen = desk.press([:quit])
+  expect screen.contains("Press Enter to keep") and not screen.contains("NOT SAVED")
+  expect desk.saved_scores() == [2] and not desk.has_quit
+}
+
 fn expect_ctrl_c_to_fail(window: Window) {
   window.send([:ctrl_c])
   expect window.process.wait_for_exit(5s) == 1
@@ -253,6 +265,13 @@ test "a sitting that changes nothing writes nothing, but still notices a replace
   screen = desk.press(each<List<Action>>([:write_feedback, :quit], [:quit]))
   expect screen.contains("NOT SAVED") == is_replaced
   expect desk.has_quit == not is_replaced and desk.disk.changes_tried == changes
+}
+
+test "a q that unconfirmed ticks stop doesn't look at the marks file" {
+  var desk = Desk.load(one_question(["one"]))
+  desk.write_file(marks_file, "another")
+  screen = desk.press([:open, :tick(1), :quit])
+  expect screen.contains("Press Enter to keep") and not screen.contains("NOT SAVED")
 }
 
 test "a sitting that was left open doesn't save over the exam that has taken its place"
