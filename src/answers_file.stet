@@ -2,8 +2,9 @@
 import csv
 import unicode
 import ./exam { Exam }
+import ./problem { Problem }
 import ./question { Deduction, Question }
-import ./rubric_file { Problem, Section }
+import ./rubric_file { Section }
 
 const student_column = "student"
 const separators: List<csv.Separator> = [',', ';', '\t', '|']

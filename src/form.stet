@@ -1,8 +1,8 @@
 // What the teacher has typed so far to change the rubric.
 import unicode
 import ./exam { Change }
-import ./question { Deduction, Points, no_credit_id }
-import ./rubric_file { Problem, parse_points }
+import ./problem { Problem }
+import ./question { Deduction, Points, no_credit_id, parse_points }
 
 pub data Fields { fault: Text = "", cost: Text = "", comment: Text = "" }
 

@@ -11,6 +11,7 @@ import extra/term_ui as ui
 import ./answers_file
 import ./exam
 import ./folder
+import ./problem { Problem }
 import ./removals
 import ./rubric_file
 import ./sitting { Sitting }
@@ -48,14 +49,11 @@ type Failure { message: Text }
 const time_to_stop = 5s
 
 fn load(into: Path, answers: Path, rubric: Path) {
-  sections = rubric_file.parse(read_input(rubric)) catch rubric_file.Problem(e) {
-    fail Failure { message: "{rubric.display()}: {e.message}" }
-  }
-
+  rubric_text = read_input(rubric)
+  sections = in_file(rubric, () => rubric_file.parse(rubric_text))
+  answers_text = read_input(answers)
   seed = u32(Random.below(1 << 32))
-  loaded = answers_file.parse(read_input(answers), sections, seed) catch rubric_file.Problem(e) {
-    fail Failure { message: "{answers.display()}: {e.message}" }
-  }
+  loaded = in_file(answers, () => answers_file.parse(answers_text, sections, seed))
 
   folder.create(into, loaded.exam) catch e {
     if e.reason is :exists {
@@ -92,15 +90,10 @@ fn update_exam(place: Path, answers: Path, options: UpdateOptions) {
   _lock = lock_exam(place)
   var opened = open_exam(place)
   questions = opened.exam.questions.map(part => part.name)
-  contents = answers_file.read_papers(text, questions) catch rubric_file.Problem(e) {
-    fail Failure { message: "{answers.display()}: {e.message}" }
-  }
-
+  contents = in_file(answers, () => answers_file.read_papers(text, questions))
   merged = update.merge(opened.exam, contents.papers, options.may_replace) catch e {
     cells = e.cells.map(cell => cell.label()).join("; ")
-    fail Failure {
-      message: "{answers.display()}: these answers differ from the exam's, and need --replace: {cells}",
-    }
+    fail failure_in(answers, "these answers differ from the exam's, and need --replace: {cells}")
   }
 
   var removed: Size = 0
@@ -148,6 +141,15 @@ fn report_unused(columns: [answers_file.UnusedColumn]) {
 
 fn read_input(file: Path) -> Text {
   io.read_text(file) catch e { fail Failure { message: e.unquoted() } }
+}
+
+// Puts the file's name before any problem that `parse` finds.
+fn in_file<T>(file: Path, parse: fn() -> T fails Problem) -> T {
+  parse() catch e { fail failure_in(file, e.message) }
+}
+
+fn failure_in(file: Path, message: Str) -> Failure {
+  Failure { message: "{file.display()}: {message}" }
 }
 
 fn lock_exam(place: Path) -> io.Lock {

@@ -1,8 +1,11 @@
 // One question: its deductions, the class's answers to it, and how those are scored. It holds no
 // names. A paper is known by its row in the class list, and a deduction by its place in the rubric.
 import json { Json }
+import unicode
 
 pub type Points = Size
+
+pub fn parse_points(text: Str) -> Points? { Points.of(try unicode.trim(text).parse_digits(10)) }
 
 // `fault` is the short name that the teacher picks it by, and `comment` is for the student.
 pub data Deduction { fault: Text, cost: Points, comment: Text = "" }

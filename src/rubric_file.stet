@@ -3,14 +3,10 @@
 //     Q1 (4) Why does ice float?
 //     -2 No density | Say that ice is less dense than water.
 import unicode
-import ./question { Deduction, Points }
+import ./problem { Problem }
+import ./question { Deduction, Points, parse_points }
 
 pub data Section { name: Text, maximum: Points, prompt: Text, deductions: List<Deduction> = [] }
-
-// What's wrong with a file that the teacher gave, in words for her.
-pub data Problem { message: Text }
-
-pub fn parse_points(text: Str) -> Points? { Points.of(try unicode.trim(text).parse_digits(10)) }
 
 pub fn parse(text: Str) -> List<Section> {
   var sections = List<Section>()
