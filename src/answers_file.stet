@@ -36,45 +36,30 @@ pub fn read_papers(text: Str, questions: [Text]) -> Contents {
 fn read_rows(text: Str, questions: [Text]) -> Contents {
   // A named reader would refuse any repeated heading, even of columns that won't be marked.
   var reader = csv.reader(text, find_separator(text, questions))
-  headings: List<Text> = if reader.next() { copy reader.row } else { [] }
-  student_at = find_column(headings, student_column)
-  answers_at = questions.map(name => find_column(headings, name))
-  if answers_at.has(student_at) {
-    fail Problem { message: "a question can't be called {student_column}" }
-  }
+  var columns = Columns.find(if reader.next() { copy reader.row } else { [] }, questions)
 
-  var papers = List<Paper>(), seen = Set<Text>(), has_text = List.filled(headings.size, false)
-  while next_row(edit reader, headings.size) {
+  var papers = List<Paper>(), students = Set<Text>()
+  while next_row(edit reader, columns.headings.size) {
     if reader.row.all(cell => cell.is_blank()) { continue }
-    student = unicode.trim(reader.row[student_at])
-    if student.is_empty() {
-      fail Problem { message: "line {reader.line}: the student has no name" }
-    }
-
-    if not seen.add(unicode.name_key(student)) {
-      fail Problem { message: "line {reader.line}: there's already a student called {student}" }
-    }
-
-    answers = answers_at.map(at => tidy(reader.row[at]))
-    papers.push(Paper { line: reader.line, student, answers })
-    for at, cell in reader.row {
-      if not cell.is_blank() { has_text[at] = true }
-    }
+    paper = columns.paper_in(reader.row, reader.line)
+    add_student(edit students, paper)
+    papers.push(paper)
+    columns.note_text_in(reader.row)
   }
 
   if papers.is_empty() { fail Problem { message: "it has no students" } }
+  Contents { papers, unused_columns: columns.unused() }
+}
 
-  var unused_columns = List<UnusedColumn>()
-  for at, heading in headings {
-    if at == student_at or answers_at.has(at) { continue }
-    if not heading.is_blank() {
-      unused_columns.push(:named(heading))
-    } else if has_text[at] {
-      unused_columns.push(:unnamed(at + 1))
-    }
+// Fails unless the paper has a name, and one that no earlier paper has.
+fn add_student(edit students: Set<Text>, paper: Paper) {
+  if paper.student.is_empty() {
+    fail Problem { message: "line {paper.line}: the student has no name" }
   }
 
-  Contents { papers, unused_columns }
+  if not students.add(unicode.name_key(paper.student)) {
+    fail Problem { message: "line {paper.line}: there's already a student called {paper.student}" }
+  }
 }
 
 // Returns false if no rows are left, and fails unless the next has a cell for each heading.
@@ -108,6 +93,26 @@ fn count_headings(text: Str, separator: csv.Separator, wanted: Set<Text>) -> Siz
   reader.row.count(heading => wanted.has(unicode.name_key(heading)))
 }
 
+// `answers_at` has a column for each question, and `has_text` says which columns have had any so
+// far.
+type Columns {
+  headings: List<Text>,
+  student_at: Size,
+  answers_at: List<Size>,
+  has_text: List<Bool>,
+}
+
+fn Columns.find(take headings: List<Text>, questions: [Text]) -> Columns {
+  student_at = find_column(headings, student_column)
+  answers_at = questions.map(name => find_column(headings, name))
+  if answers_at.has(student_at) {
+    fail Problem { message: "a question can't be called {student_column}" }
+  }
+
+  has_text = List.filled(headings.size, false)
+  Columns { headings, student_at, answers_at, has_text }
+}
+
 fn find_column(headings: [Text], name: Str) -> Size {
   key = unicode.name_key(name)
   if headings.count(heading => unicode.name_key(heading) == key) > 1 {
@@ -118,8 +123,33 @@ fn find_column(headings: [Text], name: Str) -> Size {
     else fail Problem { message: "no column is called {name}" }
 }
 
+fn Columns.paper_in(self, row: [Text], line: Int) -> Paper {
+  answers = @answers_at.map(at => tidy(row[at]))
+  Paper { line, student: unicode.trim(row[@student_at]), answers }
+}
+
 fn tidy(answer: Str) -> Text {
   unicode.trim(answer).replace("\r\n", "\n").replace("\r", "\n")
+}
+
+fn Columns.note_text_in(edit self, row: [Text]) {
+  for at, cell in row {
+    if not cell.is_blank() { @has_text[at] = true }
+  }
+}
+
+fn Columns.unused(self) -> List<UnusedColumn> {
+  var unused = List<UnusedColumn>()
+  for at, heading in @headings {
+    if at == @student_at or @answers_at.has(at) { continue }
+    if not heading.is_blank() {
+      unused.push(:named(heading))
+    } else if @has_text[at] {
+      unused.push(:unnamed(at + 1))
+    }
+  }
+
+  unused
 }
 
 // Each question begins with a deduction for everything, or a blank answer could only get zero if
