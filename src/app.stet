@@ -1,7 +1,7 @@
 // The state of the interface, and what the teacher can do to it. It knows nothing about keys, the
 // screen or the disk.
 import ./exam { Change, Exam }
-import ./form { Fields, Form }
+import ./form { Fields, FirstHalf, Form }
 import ./question { Answer, Question, no_credit_id }
 import ./queue { Queue }
 
@@ -261,11 +261,8 @@ pub fn App.start_reprice(edit self) {
 }
 
 pub fn App.start_split(edit self) {
-  whole = @question().deductions[@selected_deduction]
-  if @selected_deduction == no_credit_id { return @open_form(:split_no_credit(whole, Fields {})) }
-
-  first = Fields { fault: whole.fault, comment: whole.comment }
-  @open_form(:split(@selected_deduction, first, Fields {}))
+  id = @selected_deduction
+  @open_form(:split(id, FirstHalf.of(id, @question().deductions[id]), Fields {}))
 }
 
 pub fn App.start_new_deduction(edit self) { @open_form(:add(Fields {})) }
@@ -297,7 +294,6 @@ pub fn App.submit_form(edit self) {
     :reprice(id, _) =>
       @notice = "Regraded {@question().carriers(id).with_noun("answer", "answers")}."
     :split(id, _, _) => @after_split(id, paper, carried)
-    :split_no_credit(_, _) => @after_split(no_credit_id, paper, carried)
     :add(_) => @selected_deduction = @question().deductions.size - 1
   }
 }

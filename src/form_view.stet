@@ -2,8 +2,7 @@
 import extra/term_ui as ui
 import extra/tui { Style }
 import ./app { App }
-import ./form { Fields }
-import ./question { no_credit_id }
+import ./form { Fields, FirstHalf }
 
 pub fn show(edit app: App) {
   claim app.follows(old app)
@@ -13,7 +12,6 @@ pub fn show(edit app: App) {
   title = match form {
     :reprice(id, _) => "Reprice: {part.deductions[id].fault}"
     :split(id, _, _) => "Split: {part.deductions[id].fault}"
-    :split_no_credit(whole, _) => "Split: {whole.fault}"
     :add(_) => "New deduction"
   }
 
@@ -25,21 +23,13 @@ pub fn show(edit app: App) {
         is_submitted = field("new cost", "New cost", edit cost)
       }
       :split(id, first, second) => {
+        costs = if first is :kept(_) { "still costs" } else { "costs" }
         ui.text(
-          "It costs {part.deductions[id].cost}. This sends back {answers(part.carriers(id))}."
+          "It {costs} {part.deductions[id].cost}. This sends back {answers(part.carriers(id))}."
         )
         ui.separator()
-        if deduction_fields("first", edit first) { ui.focus("second fault") }
-        ui.separator()
+        first_half(edit first)
         is_submitted = deduction_fields("second", edit second)
-      }
-      :split_no_credit(whole, other) => {
-        ui.text(
-          "It still costs {whole.cost}. This sends back {answers(part.carriers(no_credit_id))}."
-        )
-        ui.separator()
-        ui.label("The other half")
-        is_submitted = deduction_fields("second", edit other)
       }
       :add(fields) => is_submitted = deduction_fields("new", edit fields)
     }
@@ -54,6 +44,16 @@ pub fn show(edit app: App) {
 }
 
 fn answers(count: Size) -> Text { count.with_noun("answer", "answers") }
+
+fn first_half(edit half: FirstHalf) {
+  match edit half {
+    :typed(fields) => {
+      if deduction_fields("first", edit fields) { ui.focus("second fault") }
+      ui.separator()
+    }
+    :kept(_) => ui.label("The other half")
+  }
+}
 
 // Returns true at Enter in the last of them.
 fn deduction_fields(name: Str, edit fields: Fields) -> Bool {
