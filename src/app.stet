@@ -10,6 +10,9 @@ pub type Screen = overview | marking | comparing(paper: Size)
 
 data Place { number: Size, position: Size }
 
+// Whose answer is on the screen, and whether it's a check that's passing for a new answer.
+data OnScreen { paper: Size, is_check: Bool }
+
 pub type App {
   pub readonly exam: Exam,
   // Counts the changes to `exam`.
@@ -60,29 +63,35 @@ pub fn App.clear_notice(edit self) { @notice.clear() }
 
 pub fn App.question(self) -> read Question { @exam.questions[@number] }
 
-fn App.due_check(self) -> Size? { @queues[@number].check_at(@question(), @position) }
+// Only this asks the queue whether a check is due. It's private, so that the view can't.
+fn App.shown(self) -> OnScreen {
+  claim if @screen is :comparing(paper) { result.paper == paper and not result.is_check }
+  claim if @screen is :marking {
+    match @queues[@number].check_at(@question(), @position) {
+      some(checked) => result.is_check and result.paper == checked
+      none => not result.is_check and result.paper == @queues[@number].order[@position]
+    }
+  }
 
-fn App.paper(self) -> Size {
-  if @screen is :comparing(paper) { return paper }
-  @due_check() else @queues[@number].order[@position]
+  if @screen is :comparing(paper) { return OnScreen { paper, is_check: false } }
+  queue = @queues[@number]
+  check = queue.check_at(@question(), @position)
+  OnScreen { paper: check else queue.order[@position], is_check: check is not none }
 }
 
 // The answer on the screen. A check is passed off as a new answer here, so the view has nothing to
 // give it away by.
 pub fn App.answer(self) -> Answer {
-  claim result.text == @question().answers[@paper()].text
-  claim if @screen is :marking and @due_check() is not none {
+  claim result.text == @question().answers[@shown().paper].text
+  claim if @shown().is_check {
     question.is_new(result)
-  } else if @screen is not :overview {
-    identical(result, @question().answers[@paper()])
+  } else {
+    identical(result, @question().answers[@shown().paper])
   }
 
-  answer = @question().answers[@paper()]
-  if @screen is not :comparing(_) and @due_check() is not none {
-    Answer { text: answer.text }
-  } else {
-    answer
-  }
+  shown = @shown()
+  answer = @question().answers[shown.paper]
+  if shown.is_check { Answer { text: answer.text } } else { answer }
 }
 
 fn App.position_of(self, paper: Size) -> Size {
@@ -110,8 +119,8 @@ fn App.go_to(edit self, position: Size) {
   claim @screen is :marking and @position == position and identical(@exam, old @exam)
 
   // A new answer or a check copies the mark of its text, and no other answer copies anything.
-  claim if @due_check() is not none or @question().answers[@paper()].status is :unseen {
-    @question().is_agreed_mark(@paper(), @copied)
+  claim if @shown().is_check or @question().answers[@shown().paper].status is :unseen {
+    @question().is_agreed_mark(@shown().paper, @copied)
   } else {
     @copied is none
   }
@@ -122,7 +131,7 @@ fn App.go_to(edit self, position: Size) {
 
   // Enter on copied ticks never gives two students different deductions for the same words.
   claim if @copied is not none {
-    text = @question().answers[@paper()].text
+    text = @question().answers[@shown().paper].text
     every other in @question().answers {
       if other.is_marked() and other.text == text and not text.is_empty() {
         other.carried == @ticked
@@ -131,19 +140,21 @@ fn App.go_to(edit self, position: Size) {
   }
 
   // Enter can't give points to a blank answer that's waiting, unless she changes its ticks.
-  claim if @question().answers[@paper()].is_waiting_blank() { @question().deserved(@ticked) == 0 }
+  claim if @question().answers[@shown().paper].is_waiting_blank() {
+    @question().deserved(@ticked) == 0
+  }
 
   @screen = :marking
   @position = position
 
   // A check copies as a new answer does, or it would stand out among those with its text.
-  @copied = if @answer().status is :unseen { @question().agreed_mark(@paper()) } else { none }
+  @copied = if @answer().status is :unseen { @question().agreed_mark(@shown().paper) } else { none }
   @drop_ticks()
 }
 
 spec fn App.shows_opening_ticks(self) -> Bool {
-  stored = @question().answers[@paper()]
-  is_check = @due_check() is not none
+  stored = @question().answers[@shown().paper]
+  is_check = @shown().is_check
   has_no_credit = stored.text.is_empty() and (is_check or stored.status is not :marked)
   every id: Size {
     is_given = if @copied is some(mark) {
@@ -202,17 +213,17 @@ pub fn App.toggle(edit self, id: Size) {
 
 pub fn App.confirm(edit self) {
   // Enter gives the ticks to the answer on the screen, but at a check it only records a verdict.
-  claim if old @due_check() is not none {
-    exam.is_applied(old @exam, @exam, old @number, :record_check(old @paper(), old @ticked))
+  claim if old @shown().is_check {
+    exam.is_applied(old @exam, @exam, old @number, :record_check(old @shown().paper, old @ticked))
   } else {
-    exam.is_applied(old @exam, @exam, old @number, :mark(old @paper(), old @ticked))
+    exam.is_applied(old @exam, @exam, old @number, :mark(old @shown().paper, old @ticked))
   }
 
-  paper = @paper()
-  @trail.push(Place { number: @number, position: @position_of(paper) })
-  if @due_check() is not none { return @confirm_check(paper) }
+  shown = @shown()
+  @trail.push(Place { number: @number, position: @position_of(shown.paper) })
+  if shown.is_check { return @confirm_check(shown.paper) }
 
-  @apply(:mark(paper, @ticked))
+  @apply(:mark(shown.paper, @ticked))
   @advance()
 }
 
@@ -237,7 +248,7 @@ pub fn App.use_second_mark(edit self) {
     exam.is_applied(old @exam, @exam, old @number, :mark(paper, old @ticked))
   }
 
-  @apply(:mark(@paper(), @ticked))
+  @apply(:mark(@shown().paper, @ticked))
   @go_to(@position)
 }
 
@@ -286,21 +297,20 @@ pub fn App.submit_form(edit self) {
     return
   }
 
-  paper = @paper()
-  carried = @question().answers[paper].carried
+  was_shown = @shown()
+  carried = @question().answers[was_shown.paper].carried
   @apply(change)
   @form = none
   match typed {
     :reprice(id, _) =>
       @notice = "Regraded {@question().carriers(id).with_noun("answer", "answers")}."
-    :split(id, _, _) => @after_split(id, paper, carried)
+    :split(id, _, _) => @after_split(id, was_shown, carried)
     :add(_) => @selected_deduction = @question().deductions.size - 1
   }
 }
 
-// `paper` is the one that was on the screen, and it stays there. `carried` is what it carried
-// before.
-fn App.after_split(edit self, id: Size, paper: Size, carried: Set<Size>) {
+// The answer that was shown stays on the screen. `carried` is what it carried before.
+fn App.after_split(edit self, id: Size, was_shown: OnScreen, carried: Set<Size>) {
   waiting = @question().sent_back_count().with_noun("answer is", "answers are")
   @notice = "{waiting} waiting for a second look."
 
@@ -313,8 +323,8 @@ fn App.after_split(edit self, id: Size, paper: Size, carried: Set<Size>) {
   if carried.has(id) and @answer().is_waiting_blank() { @ticked.add(no_credit_id) }
 
   // If it was a check and has just been sent back, the teacher now knows that it wasn't new.
-  if @paper() != paper {
+  if was_shown.is_check and not @shown().is_check {
     @queues[@number].drop_check(@position)
-    @go_to(@position_of(paper))
+    @go_to(@position_of(was_shown.paper))
   }
 }

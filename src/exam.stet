@@ -70,7 +70,7 @@ pub spec fn is_applied(before: Exam, after: Exam, number: Size, change: Change) 
 spec fn is_change(before: Question, after: Question, change: Change) -> Bool {
   match change {
     :mark(paper, carried) => question.is_mark(before, after, paper, carried)
-    :record_check(paper, carried) => question.is_check(before, after, paper, carried)
+    :record_check(paper, carried) => question.is_check_recorded(before, after, paper, carried)
     :reprice(id, cost) => question.is_reprice(before, after, id, cost)
     :split(id, first, second) => question.is_split(before, after, id, first, second)
     :add(deduction) => question.is_addition(before, after, deduction)

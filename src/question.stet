@@ -226,7 +226,12 @@ pub fn Question.mark(edit self, paper: Size, carried: Set<Size>) {
   @answers[paper].status = :marked
 }
 
-pub spec fn is_check(before: Question, after: Question, paper: Size, carried: Set<Size>) -> Bool {
+pub spec fn is_check_recorded(
+  before: Question,
+  after: Question,
+  paper: Size,
+  carried: Set<Size>,
+) -> Bool {
   if not changes_one_answer(before, after, paper) { return false }
   first = before.answers[paper]
   is_same = every id: Size { first.carried.has(id) == carried.has(id) }
@@ -239,7 +244,7 @@ pub spec fn is_check(before: Question, after: Question, paper: Size, carried: Se
 // Notes how a consistency check went. It changes no mark, even if the deductions differ.
 pub fn Question.record_check(edit self, paper: Size, carried: Set<Size>) {
   require paper < @answers.size
-  claim is_check(old self, self, paper, carried)
+  claim is_check_recorded(old self, self, paper, carried)
 
   edit answer = @answers[paper]
   answer.check = if carried == answer.carried { :agreed } else { :differed }
