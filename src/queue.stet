@@ -16,7 +16,7 @@ pub type Queue { pub readonly order: List<Size>, checks: Map<Size, Size> }
 // Each question has its own order, so that a position gives away neither the class list nor who
 // wrote an earlier answer. Each update's papers are queued as a class of their own, after the rest,
 // so that they move no earlier answer or check.
-pub fn Queue.new(part: Question, seed: Int, number: Size, late_starts: [Size] = []) -> Queue {
+pub fn Queue.new(part: Question, seed: Int, number: Size, late_starts: [Size]) -> Queue {
   claim result.order.size == part.answers.size
 
   var queue = Queue { order: [], checks: Map() }

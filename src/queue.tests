@@ -8,15 +8,15 @@ fn class_of(size: Size) -> Question {
 
 test "each question has its own order, which is the same in every sitting" {
   part = class_of(90)
-  order = Queue.new(part, 7, 0).order
+  order = Queue.new(part, 7, 0, []).order
   expect not order.is_sorted()
-  expect order == Queue.new(part, 7, 0).order
-  expect order != Queue.new(part, 7, 1).order and order != Queue.new(part, 8, 0).order
+  expect order == Queue.new(part, 7, 0, []).order
+  expect order != Queue.new(part, 7, 1, []).order and order != Queue.new(part, 8, 0, []).order
 }
 
 test "an answer that was skipped comes up at the end" {
   var part = class_of(3)
-  queue = Queue.new(part, 7, 0)
+  queue = Queue.new(part, 7, 0, [])
   part.mark(queue.order[1], Set())
   expect queue.next(part, 1) == 2
   part.mark(queue.order[2], Set())
@@ -27,7 +27,7 @@ test "an answer that was skipped comes up at the end" {
 
 test "an answer that was sent back comes before the new ones" {
   var part = class_of(4)
-  queue = Queue.new(part, 7, 0)
+  queue = Queue.new(part, 7, 0, [])
   part.mark(queue.order[0], Set())
   part.mark(queue.order[1], Set.of([0]))
   part.split(0, vague, vague)
@@ -37,7 +37,7 @@ test "an answer that was sent back comes before the new ones" {
 test "a class of ninety has three checks of different answers, long after each was marked" (
   seed: Int,
 ) {
-  queue = Queue.new(class_of(90), seed, 0)
+  queue = Queue.new(class_of(90), seed, 0, [])
   expect queue.checks.size == 3 and Set.of(queue.checks.values()).size == 3
   for position, paper in queue.checks {
     expect 45 <= position < 90 and queue.order[..30].has(paper)
@@ -45,15 +45,15 @@ test "a class of ninety has three checks of different answers, long after each w
 }
 
 test "a tiny class has one check or none, and a blank answer is never one" {
-  expect [0, 1, 2, 3, 30, 31].map(size => Queue.new(class_of(Size(size)), 7, 0).checks.size)
+  expect [0, 1, 2, 3, 30, 31].map(size => Queue.new(class_of(Size(size)), 7, 0, []).checks.size)
     == [0, 0, 0, 1, 1, 2]
   blanks = Question.new("Q1", "", 5, [vague], List.filled(90, Text()))
-  expect Queue.new(blanks, 7, 0).checks.is_empty()
+  expect Queue.new(blanks, 7, 0, []).checks.is_empty()
 }
 
 test "a check is due once, and only while its answer has a mark to compare with" {
   var part = class_of(3)
-  queue = Queue.new(part, 7, 0)
+  queue = Queue.new(part, 7, 0, [])
   paper = queue.order[0]
   expect queue.check_at(part, 2) is none
   part.mark(paper, Set.of([0]))
@@ -68,7 +68,7 @@ test "a check is due once, and only while its answer has a mark to compare with"
 
 // The order isn't saved, so any change to how it's drawn would renumber exams that have been begun.
 test "the order and the checks are those that earlier versions gave" {
-  written = Queue.new(class_of(31), 7, 0)
+  written = Queue.new(class_of(31), 7, 0, [])
   expect written.checks == Map.of_pairs([(18, 10), (16, 4)])
   expect written.order == [
     10, 19, 4, 16, 18, 0, 5, 12, 25, 13, 20, 28, 23, 6, 30, 29, 7, 15, 17, 14, 11, 3, 9, 2, 1, 22,
@@ -76,7 +76,7 @@ test "the order and the checks are those that earlier versions gave" {
   ]
 
   texts = List.filled_by(31, paper => "a".repeat(paper % 3))
-  with_blanks = Queue.new(Question.new("Q2", "", 5, [vague], texts), 7, 1)
+  with_blanks = Queue.new(Question.new("Q2", "", 5, [vague], texts), 7, 1, [])
   expect with_blanks.checks == Map.of_pairs([(27, 1), (19, 4)])
   expect with_blanks.order == [
     9, 6, 27, 20, 24, 0, 1, 4, 2, 10, 13, 3, 23, 30, 18, 16, 12, 21, 7, 19, 8, 29, 11, 26, 14, 25,
@@ -92,7 +92,7 @@ test "late papers take the next numbers, and get the checks that a class of thei
   loaded: ClassSize,
   late: LateClasses,
 ) {
-  var before = Queue.new(class_of(loaded), seed, 0), starts = List<Size>()
+  var before = Queue.new(class_of(loaded), seed, 0, []), starts = List<Size>()
   for size in late {
     start = before.order.size
     starts.push(start)
@@ -133,7 +133,7 @@ test "filling in and replacing answers moves no answer and no check" (
 
 test "a check that's still to come survives a correction of either answer" {
   var part = class_of(3)
-  queue = Queue.new(part, 7, 0)
+  queue = Queue.new(part, 7, 0, [])
   part.mark(queue.order[0], Set())
   part.correct(queue.order[2], "other")
   expect queue.check_at(part, 2) == queue.order[0]
@@ -145,7 +145,7 @@ test "a check that's still to come survives a correction of either answer" {
 
 test "a check that was left out doesn't come back when the answer in its place is corrected" {
   var part = class_of(3)
-  queue = Queue.new(part, 7, 0)
+  queue = Queue.new(part, 7, 0, [])
   for paper in reverse queue.order { part.mark(paper, Set()) }
   for text in ["once", "twice"] {
     part.correct(queue.order[2], text)
