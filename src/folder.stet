@@ -109,6 +109,9 @@ pub fn has_wrong_feedback(folder: Path, exam: Exam) -> Bool {
   sheets = feedback_folder(folder)
   present = names_in(sheets) else return false
 
+  // The steps would say so too, but only after making every sheet.
+  if not wrong_feedback.withheld(present, exam).is_empty() { return true }
+
   var unread: io.Error? = none
   for step in wrong_feedback.steps_to_mend(present, exam) {
     is_wrong = finds_wrong_file(sheets, present, step) catch e {

@@ -17,6 +17,11 @@ pub fn after_change(present: Set<Text>, was: Exam, now: Exam) -> List<Text> {
   wrong.map(file => file.name)
 }
 
+// The files that are there, and are withheld.
+pub fn withheld(present: Set<Text>, exam: Exam) -> List<Text> {
+  feedback.withheld_names(exam).filter(name => present.has(name))
+}
+
 // What `f` does about one file. Only its contents can tell an old sheet from one of the teacher's.
 pub type Step = remove_withheld(name: Text) | write(File) | remove_if_old_sheet(name: Text)
 
@@ -27,8 +32,9 @@ pub fn steps_to_mend(present: Set<Text>, exam: Exam) -> List<Step> {
   }
 
   var steps = List<Step>(), others = copy present
-  for name in feedback.withheld_names(exam) {
-    if others.swap_remove(name) { steps.push(:remove_withheld(name)) }
+  for name in withheld(present, exam) {
+    _ = others.swap_remove(name)
+    steps.push(:remove_withheld(name))
   }
 
   if exam.finished_count() > 0 {
