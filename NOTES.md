@@ -17,35 +17,42 @@
 11. No column that holds a student's text is left out without my being told.
 
 ## Other rules
+These are the ones that neither SPEC.md nor README.md gives.
+
+### Loading
 - Two students can't have the same name, ignoring case. Empty rows below the headings are skipped, and a cell of only white space counts as empty.
-- In the rubric, a line that starts with `#` is a note. A cost may be zero, or more than the maximum.
-- `load` never replaces an exam. It also refuses a folder whose feedback/ has a totals.csv, or a file that's named like a sheet.
-- Only one `mark` or `update` can have a folder open, and a dry run counts.
-- Each question's answers come in their own shuffled order, which stays the same through sittings and updates. An update's new papers take the next numbers, shuffled among themselves. Those that were sent back come first, and any that were skipped come round again.
-- Finishing a question stops at the overview.
-- A new answer opens with the deductions of the marked answers that have exactly its text, and says "Same text as an answer that you've marked.", even if they have none. One that an update added, filled in or replaced is new too. A second look or a marked answer copies nothing.
-- A check copies ticks as a new answer does, if another student's answer with its text is marked. Its own mark has to agree too, and is never copied alone. So a check of a common answer tests little, and if I remember marking a text just once, the missing line hints at a check.
-- A change to the rubric copies nothing onto the answer on the screen, even if it leaves the marks agreeing. If a split sends back the answers that its ticks came from, the line goes, the split deduction is unticked, and the other ticks stay as if I had made them: Enter confirms them, and Esc drops them.
-- A blank answer that's waiting, whether new or sent back by any split, opens with key 0 ticked, along with any deductions that it kept or copied, and no split unticks that key. I can untick it, and still have to confirm it.
-- Ticks don't count until Enter. Leaving an answer with unconfirmed ticks is refused, but Ctrl-C drops them. I can leave copied ticks that I haven't changed, and Esc puts back ones that I have.
-- The first half of a split keeps the old key, and the second gets the next free one. "No credit" is its own first half. A second look may choose either, both or neither. A split can't be undone.
-- Each question has a check for every 30 students, rounded up, and none in a class of one or two. Answers from the first third of the queue return in the second half, and blank ones never do. The papers that were loaded count as one class for this, and those that each update adds as another.
-- Filling in or replacing an answer adds no check and moves none. One that was filled in never returns as a check, and one that was checked stays counted and isn't checked again. A check that was left out doesn't come back when an update reopens the answer that it would have come before.
-- A check is left out if its answer is unmarked when its turn comes. It agrees only if the deductions are the same, whatever the score.
-- A split that sends back the check on the screen turns it into that answer's second look, and drops its unconfirmed ticks. That check is then left out for the rest of the sitting, and isn't counted.
-- If a save fails, the screen says so, and it's tried again every two seconds and at `q`, which is refused if it still fails. Leaving with unsaved marks says so, and exits with 1, or by the signal that ended the sitting.
-- The screen says how many feedback files a change or `f` removed, even if it then failed. For a change, that stays until the first key after NOT SAVED has gone, and is printed on the way out if the sitting ends first.
-- An update removes outdated feedback before it saves, so one that fails may have removed some. If only its last step fails, it exits with 1 although all of it is in, and repeating it says "Nothing to update."
-- A dry run can't foresee that a write or a removal would fail.
-- If marks.json is changed or replaced while `mark` has it open, that sitting saves nothing and writes no feedback. It counts as a failed save at the next change, at `f` and when the sitting ends in any way, even if I've changed nothing. Leave with Ctrl-C to keep the file, or move the file away to keep the sitting's marks.
-- A missing marks.json is written again at the next change or retry, before `f` writes anything, or on the way out. If the exam's whole folder has gone, that's a failed save.
-- A paper that isn't fully marked has no sheet, and its row in totals.csv says "withheld" and has no scores.
-- The headings in totals.csv stay as the rubric has them, even if a spreadsheet would take one for a number or a date.
-- The sheets and totals.csv belong to the program, which replaces or deletes them even if they were edited. It leaves other files in feedback/ alone, apart from old sheets, which README.md defines.
-- An old sheet is a plain file, never a link or a folder, and its line endings don't matter. Its name is all that's above the first line that starts "Total: ". If that's several lines, as an underlined title of mine would be, a question's score has to follow the total too. Only `f` removes one.
-- Opening an exam deletes nothing, so sheets from before marks.json was restored stay until `f`. If `f` would change or remove a sheet or totals.csv that's there, even one that I edited, the overview warns until `f` succeeds. A missing file doesn't count, and nor does one of my own.
-- `f` fails and writes nothing beside a file that's named like an old sheet but can't be read, since it can't tell whose the file is. So an unreadable `2026-report.txt` of my own holds up the feedback until I move it.
-- If the feedback can't be read on opening, the exam still opens, and the screen says that it couldn't be checked.
-- If feedback/ can't be read, or is a link that leads out of the exam's folder, nothing is saved until that's mended, since outdated sheets couldn't be removed.
-- If a sheet can't be written or removed, the screen names the folder and not the file, which has a student's name.
+- A cost may be zero, or more than the maximum.
+- `load` refuses a folder whose feedback/ has a totals.csv, or a file that may be a sheet: one whose name has two or more digits, a hyphen, any text and ".txt".
+
+### Marking
+- Each question has its own order, which stays the same through sittings and updates. An update's new papers are shuffled among themselves. Answers that were sent back come first, and any that were skipped come round again.
 - The screen shows the first four rows of a prompt, and a sheet has all of it.
+- Leaving an answer with unconfirmed ticks is refused, but Ctrl-C drops them. Copied ticks that I haven't changed don't hold me back.
+- A mark with no deductions is copied like any other, with the line about the same text.
+- A change to the rubric copies nothing onto the answer on the screen, even if it leaves the marks agreeing. If a split sends back the answers that its ticks came from, the line goes, the split deduction is unticked, and the other ticks stay as if I had made them: Enter confirms them, and Esc drops them.
+- A blank answer that any split sends back is waiting too. It opens with key 0 ticked beside the deductions that it kept. No split unticks that key on a waiting blank, and I still have to confirm it.
+- The first half of a split keeps the old key, and the second gets the next free one. "No credit" is its own first half. A second look may choose either, both or neither. A split can't be undone.
+
+### Checks
+- Each question has a check for every 30 students, rounded up, and none in a class of one or two. Answers from the first third of the queue return in the second half. The papers that were loaded count as one class for this, and those that each update adds as another.
+- An answer that's blank, or was filled in, never returns as a check. Filling in or replacing an answer adds no check and moves none, and one that was checked stays counted and isn't checked again.
+- A check agrees only if the deductions are the same, whatever the score.
+- A check is left out if its answer is unmarked when its turn comes. It doesn't come back when an update reopens the answer that it would have come before.
+- A split that sends back the check on the screen turns it into that answer's second look, and drops its unconfirmed ticks. That check is then left out for the rest of the sitting, and isn't counted.
+- A check copies only if its own mark agrees with the others'. So a check of a common answer tests little, and if I remember marking a text just once, the missing line about the same text hints at a check.
+
+### Saving
+- Only one `mark` or `update` can have a folder open, and a dry run counts.
+- `q` tries a failed save again before it's refused. Leaving with unsaved marks says so, and exits with 1, or by the signal that ended the sitting.
+- A sitting whose marks.json has been changed or replaced saves nothing and writes no feedback. However it ends, that counts as a failed save, even if I've changed nothing.
+- A missing marks.json is written again at the next change or retry, before `f` writes anything, or on the way out. If the exam's whole folder has gone, that's a failed save.
+- If feedback/ can't be read, or is a link that leads out of the exam's folder, nothing is saved until that's mended, since outdated sheets couldn't be removed.
+- An update removes outdated feedback before it saves, so one that fails may have removed some, which its dry run can't foresee. If only its last step fails, it exits with 1 although all of it is in, and repeating it says "Nothing to update."
+
+### Feedback
+- The headings in totals.csv are the rubric's own, even if a spreadsheet would take one for a number or a date.
+- The sheets and totals.csv belong to the program, which replaces or deletes them even if I've edited them. An edited one raises the warning on opening, but a missing one doesn't, and nor does a file of my own.
+- An old sheet is a plain file, never a link or a folder, and its line endings don't matter. Its name is all that's above the first line that starts "Total: ". If that's several lines, as an underlined title of mine would be, a question's score has to follow the total too. Only `f` removes one.
+- `f` fails and writes nothing beside a file that's named like an old sheet but can't be read, since it can't tell whose the file is. So an unreadable `2026-report.txt` of my own holds up the feedback until I move it.
+- If the feedback can't be read on opening, the exam still opens, and the screen says that it couldn't be checked. If a sheet can't be written or removed, the screen names the folder and not the file.
+- The screen says how many feedback files a change or `f` removed, even if it then failed. For a change, that stays until the first key after NOT SAVED has gone, and is printed on the way out if the sitting ends first.
