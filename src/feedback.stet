@@ -39,7 +39,8 @@ pub fn withheld_names(exam: Exam) -> List<Text> {
   names
 }
 
-// Returns none while the paper's grade is withheld.
+// Returns none while the paper's grade is withheld. old_sheet.stet knows a sheet by its first
+// lines.
 fn sheet(exam: Exam, paper: Size) -> File? {
   require paper < exam.paper_count()
   claim (result is not none) == exam.is_fully_marked(paper)
